@@ -2,6 +2,8 @@
 //
 // He starts from those that nobody challenges, and goes on until nothing more follows. In the
 // theory of argumentation, this is the grounded labelling.
+part judge_lemmas
+
 import ./statements { Statement }
 
 // Rulings are numbered by `turn`, in the order that the judge makes them.
