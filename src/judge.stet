@@ -75,7 +75,8 @@ pub fn weigh(statements: [Statement], heard: [Size]) -> List<Finding> {
       if finding is :accepted(made) | :defeated(made, _) { made < turn }
     }
 
-    decreases findings.count(finding => finding is :unresolved)
+    invariant turn + findings.count(finding => finding is :unresolved) == statements.size
+    decreases statements.size - turn
 
     (id, finding) = next_ruling(statements, heard, findings, turn) else return findings
     findings[id] = finding

@@ -1,7 +1,7 @@
 // Each list holds the statements that one statement challenges. The result has a letter for each:
 // A if it's accepted, D if it's defeated, and ? if it's unresolved.
 fn letters(challenges: [List<Size>], heard: [Size]) -> Text {
-  statements = challenges.map(targets => Statement { challenges: targets })
+  statements = challenges.map(targets => Statement { speaker: :wat, challenges: targets })
   weigh(statements, heard)
     .map(finding => match finding {
       :accepted(_) => "A"
