@@ -1,0 +1,71 @@
+// The three days before the trial.
+import ./village { Shift }
+
+pub const day_count = 3
+
+// Times are in minutes after midnight.
+pub const dawn = 6 * 60
+pub const noon = 12 * 60
+pub const dusk = 18 * 60
+
+pub table Effort | minutes: Int {
+  step           | 2
+  question       | 20
+  long_talk      | 120
+}
+
+pub type Daylight { pub readonly day: Int = 1, pub readonly minute: Int = dawn }
+  claim 1 <= @day <= day_count
+
+pub fn Daylight.new() -> Daylight { Daylight {} }
+
+pub fn Daylight.is_dark(self) -> Bool { @minute >= dusk }
+
+pub fn Daylight.is_last_day(self) -> Bool { @day == day_count }
+
+pub fn Daylight.shift(self) -> Shift {
+  if @minute < noon { :morning } else { :afternoon }
+}
+
+// Returns false if it's too late to begin. Whatever is begun before dusk may be finished.
+pub fn Daylight.spend(edit self, effort: Effort) -> Bool {
+  claim result == (old @minute < dusk) and @day == old @day
+  claim if result { @minute > old @minute } else { @minute == old @minute }
+
+  if @is_dark() { return false }
+  @minute += effort.minutes
+  true
+}
+
+// Returns false on the last day, since the next morning is the trial.
+pub fn Daylight.sleep(edit self) -> Bool {
+  claim result == (old @day < 3)
+  claim if result { @day == old @day + 1 and @minute == dawn } else { self == old self }
+
+  if @is_last_day() { return false }
+  (@day, @minute) = (@day + 1, dawn)
+  true
+}
+
+pub fn Daylight.time_of_day(self) -> Text { "{@minute / 60}:{(@minute % 60).zero_pad(2)}" }
+
+test "a day has room for 360 steps, and there are three days" {
+  var daylight = Daylight.new(), steps = 0
+  loop {
+    while daylight.spend(:step) { steps += 1 }
+    if not daylight.sleep() { break }
+  }
+
+  expect steps == 3 * 360 and daylight.day == 3 and daylight.time_of_day() == "18:00"
+}
+
+test "a talk that begins before dusk may run past it" {
+  var daylight = Daylight { minute: dusk - 2 }
+  expect daylight.spend(:long_talk) and daylight.time_of_day() == "19:58"
+  expect not daylight.spend(:step)
+}
+
+test "people change their work at noon" {
+  expect Daylight { minute: noon - 2 }.shift() == :morning
+  expect Daylight { minute: noon }.shift() == :afternoon
+}
