@@ -7,10 +7,15 @@ import screen_io { ScreenIo }
 import terminal
 import extra/term_ui as ui
 import ./app { App }
+import ./cases
 import ./view
 
 // Search a medieval village for witnesses to defend a pig.
-data Options is cli.Cli {}
+data Options {
+  case: cases.CaseNumber?,  // play this case, and not one that's picked at random
+}
+
+Options is cli.Cli { case as "--case NUMBER" }
 
 // How long the program has to finish after a signal such as SIGTERM.
 const time_to_stop = 5s
@@ -29,8 +34,8 @@ fn run_on_screen(edit app: App) -> ui.Ending {
 }
 
 fn main() -> u8 {
-  _ = cli.read<Options>("counsel") catch e { return cli.report(e) }
-  var app = App {}
+  options = cli.read<Options>("counsel") catch e { return cli.report(e) }
+  var app = App.new(options.case else (1 + Random.below(cases.case_count)))
   ending = run_on_screen(edit app) catch e {
     return io.report(1, "counsel: can't use the terminal: {e}")
   }

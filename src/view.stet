@@ -1,29 +1,46 @@
-// What the screen shows, and what each key does.
+// Chooses the screen to show, and handles the keys that work on all of them.
 import extra/term_ui as ui
 import ./app { App }
-import ./look
+import ./pages
+import ./village_view
+
+// On a larger terminal, the game sits in the middle.
+const max_columns = 80
+const max_rows = 30
 
 // This runs again after every key, so the state may change only inside a handler.
 pub fn show(edit app: App) {
-  match app.screen {
-    :title => title_page()
-  }
+  ui.with_size((columns, rows) => {
+    margins = (max(columns - max_columns, 0) / 2, max(rows - max_rows, 0) / 2)
+    ui.column(height: :fill, padding: margins, () => {
+      current_screen(edit app)
+      if ui.is_pressed(:char('q'), help: "quit") {
+        if app.screen is :title { ui.quit() } else { app.is_confirming_quit = true }
+      }
 
-  if ui.is_pressed(:char('q'), help: "quit") { ui.quit() }
-  ui.key_help()
+      ui.row(padding: (1, 0), () => ui.key_help())
+    })
+  })
+
+  if app.is_confirming_quit { quit_dialog(edit app) }
 }
 
-fn title_page() {
-  ui.column(height: :fill, gap: 1, padding: (4, 1), () => {
-    ui.label("C O U N S E L   F O R   T H E   P I G", style: look.gold, align: :center)
-    look.picture(look.pig_portrait, look.pink)
-    ui.text(
-      "Petronilla, a sow of this parish, stands accused of eating the abbot's garden. "
-        + "The court has appointed you her advocate. Nobody else applied."
-    )
-    ui.text(
-      "You have three days to search the village, and you may summon three witnesses. "
-        + "Choose with care: once sworn, a witness will say everything they know."
-    )
+fn current_screen(edit app: App) {
+  match app.screen {
+    :title => pages.title(edit app)
+    :village => village_view.show(edit app)
+    :night => pages.night(edit app)
+  }
+}
+
+fn quit_dialog(edit app: App) {
+  ui.dialog("quit", "Abandon your client?", () => {
+    ui.text("The game isn't saved.")
+    if ui.is_pressed(:char('y'), help: "quit") { ui.quit() }
+    if ui.is_pressed(:char('n'), help: "stay") or ui.is_pressed(:escape) {
+      app.is_confirming_quit = false
+    }
+
+    ui.key_help()
   })
 }

@@ -1,13 +1,14 @@
-// A Session runs the view with no terminal.
-
-// Returns the text on the screen after these keys are typed.
-fn screen_after(keys: Str) -> Text {
-  var app = App {}, session = ui.Session.new((80, 24))
-  session.send_keys(keys)
-  frame = session.render((edit provider) => with ui.View = edit provider { show(edit app) })
-  frame.text()
-}
+import ./player { Player }
 
 test "the title page introduces the client" {
-  expect screen_after("").contains("Petronilla, a sow of this parish")
+  var player = Player(1)
+  expect player.press("").contains("Petronilla, a sow of this parish")
+}
+
+test "quitting in the middle of a case has to be confirmed" {
+  var player = Player(1)
+  expect player.press("\rq").contains("Abandon your client?")
+  expect not player.press("n").contains("Abandon") and not player.session.has_quit()
+  _ = player.press("qy")
+  expect player.session.has_quit()
 }

@@ -1,0 +1,118 @@
+// The map, with the time above it and a few words below it.
+import extra/term_ui as ui
+import extra/tui { Frame, Key, Run, Style }
+import ./app { App }
+import ./daylight { Daylight }
+import ./inquiry { Inquiry }
+import ./look
+import ./people { Person }
+import ./village { Direction, Spot, Terrain }
+
+table keys_for(direction: Direction) -> [Key; 3] {
+  :north => [:up, :char('w'), :char('k')]
+  :south => [:down, :char('s'), :char('j')]
+  :west  => [:left, :char('a'), :char('h')]
+  :east  => [:right, :char('d'), :char('l')]
+}
+
+table style_of(terrain: Terrain) -> Style {
+  :grass    => Style { color: :numbered(65) }
+  :road     => Style { color: :numbered(137) }
+  :crossing => Style { color: :numbered(180), background: :numbered(24) }
+  :crop     => Style { color: :numbered(113) }
+  :furrow   => Style { color: :numbered(136) }
+  :water    => Style { color: :numbered(75), background: :numbered(24) }
+  :greenery => Style { color: :numbered(34) }
+  :fence    => Style { color: :numbered(137) }
+  :roof     => Style { color: :numbered(130) }
+  :wall     => Style { color: :numbered(52), background: :numbered(187) }
+  :ornament => Style {}
+}
+
+const caption_rows = 3
+
+pub fn show(edit app: App) {
+  clock(app.inquiry.daylight)
+  ui.with_size((_, rows) => ui.column(padding: (1, 0), () => {
+    map_rows = (rows - caption_rows).clamp(1, village.height)
+    ui.canvas(height: :fixed(map_rows), (edit frame) => draw_map(edit frame, app.inquiry))
+    if rows > map_rows + caption_rows { ui.label("") }
+    ui.text(caption(app.inquiry))
+  }))
+
+  for direction in Direction.all {
+    for key in keys_for(direction) {
+      if ui.is_pressed(key) { app.walk(direction) }
+    }
+  }
+}
+
+// The day and the hour, and the sun's way across the sky at half an hour to a cell.
+pub fn clock(light: Daylight) {
+  cells = (daylight.dusk - daylight.dawn) / 30
+  passed = min((light.minute - daylight.dawn) / 30, cells)
+  ui.row(padding: (1, 0), () => {
+    ui.label("Day {light.day} of {daylight.day_count}, {light.time_of_day()}", style: look.gold)
+    ui.spacer()
+    ui.styled_text(
+      runs: [
+        Run { text: "dawn {"·".repeat(passed)}", style: look.faint },
+        Run { text: if light.is_dark() { "☾" } else { "☼" }, style: look.gold },
+        Run { text: "{"─".repeat(cells - passed)} dusk" },
+      ],
+      wraps: false,
+    )
+  })
+}
+
+fn caption(inquiry: Inquiry) -> Text {
+  if inquiry.neighbor() is some(person) {
+    return "{person.full_name()} is {inquiry.post_of(person).work}."
+  }
+
+  if inquiry.spot.toward(:south).toward(:south) == village.pig_spot {
+    return "You are the @. Your client, P, is in the pound, eating part of it. "
+      + "Walk with the arrow keys. People appear as letters when you come near."
+  }
+
+  seen = Person.all.filter(person => inquiry.spot.can_see(inquiry.post_of(person).spot))
+  if seen.is_empty() { return "There is nobody in sight." }
+  "In sight: {seen.map(person => person.full_name()).join(", ")}."
+}
+
+fn draw_map(edit frame: Frame, inquiry: Inquiry) {
+  left = first_shown(inquiry.spot.x, frame.columns, village.width)
+  top = first_shown(inquiry.spot.y, frame.rows, village.height)
+  for y, row in village.rows {
+    for x, glyph in row {
+      shown = if glyph == '▒' { ' ' } else { glyph }
+      frame.put(x - left, y - top, "{shown}", style_of(village.terrain_of(glyph)))
+    }
+  }
+
+  for (spot, mark, style) in figures(inquiry) {
+    frame.put(spot.x - left, spot.y - top, mark, style)
+  }
+}
+
+// On a small terminal, the map scrolls to keep the advocate near the middle.
+fn first_shown(center: Int, room: Size, whole: Size) -> Int {
+  (center - room / 2).clamp(0, max(whole - room, 0))
+}
+
+// The advocate comes last, to be drawn over anyone who comes to work on the same spot.
+fn figures(inquiry: Inquiry) -> List<(Spot, Text, Style)> {
+  var found: List<(Spot, Text, Style)> = [(village.pig_spot, "P", look.pink)]
+  for person in Person.all {
+    spot = inquiry.post_of(person).spot
+    style = Style {
+      color: if person.is_monk { :magenta } else { :cyan },
+      bold: true,
+      reverse: true,
+    }
+
+    if inquiry.spot.can_see(spot) { found.push((spot, person.initial, style)) }
+  }
+
+  found + [(inquiry.spot, "@", Style { ..look.gold, reverse: true })]
+}
