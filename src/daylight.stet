@@ -10,8 +10,8 @@ pub const dusk = 18 * 60
 
 pub table Effort | minutes: Int {
   step           | 2
-  question       | 20
-  long_talk      | 120
+  question       | 30
+  jug_of_ale     | 120
 }
 
 pub type Daylight { pub readonly day: Int = 1, pub readonly minute: Int = dawn }
@@ -61,7 +61,7 @@ test "a day has room for 360 steps, and there are three days" {
 
 test "a talk that begins before dusk may run past it" {
   var daylight = Daylight { minute: dusk - 2 }
-  expect daylight.spend(:long_talk) and daylight.time_of_day() == "19:58"
+  expect daylight.spend(:jug_of_ale) and daylight.time_of_day() == "19:58"
   expect not daylight.spend(:step)
 }
 

@@ -1,16 +1,30 @@
 // The advocate's three days in the village: where they are, and what they may do there.
 import ./cases { Case }
 import ./daylight { Daylight }
+import ./notebook { Answer, Notebook }
 import ./people { Person }
 import ./village { Direction, Spot }
+
+// A penny buys a jug of ale. With enough of them, there would be no need to ask anyone anything.
+pub const purse = 4
+
+pub type Refusal = too_far | too_dark | not_a_topic | asked_before | told_everything | no_money
 
 pub type Inquiry {
   pub readonly case: Case,
   pub readonly daylight: Daylight,
   pub readonly spot: Spot = village.lodging,
+  pub readonly notebook: Notebook,
+  pub readonly met: Set<Person> = Set(),
+  pub readonly pennies: Size = purse,
+  // Someone who is in conversation stays for the rest of it, even if noon calls them elsewhere.
+  company: Person? = none,
 }
 
-pub fn Inquiry.new(take case: Case) -> Inquiry { Inquiry { case, daylight: Daylight.new() } }
+pub fn Inquiry.new(take case: Case) -> Inquiry {
+  notebook = Notebook.new(case.statements)
+  Inquiry { case, daylight: Daylight.new(), notebook }
+}
 
 pub fn Inquiry.post_of(self, person: Person) -> village.Post {
   village.post(person, @daylight.shift())
@@ -20,7 +34,7 @@ pub fn Inquiry.post_of(self, person: Person) -> village.Post {
 pub fn Inquiry.walk(edit self, direction: Direction) -> Person? {
   next = @spot.toward(direction)
   if village.worker_at(next, @daylight.shift()) is some(person) { return person }
-  if next.is_open() and @daylight.spend(:step) { @spot = next }
+  if next.is_open() and @daylight.spend(:step) { (@spot, @company) = (next, none) }
   none
 }
 
@@ -31,6 +45,31 @@ pub fn Inquiry.neighbor(self) -> Person? {
 // Returns false if the three days are over.
 pub fn Inquiry.sleep(edit self) -> Bool {
   if not @daylight.sleep() { return false }
-  @spot = village.lodging
+  (@spot, @company) = (village.lodging, none)
   true
+}
+
+pub fn Inquiry.greet(edit self, person: Person) {
+  if not @spot.is_beside(@post_of(person).spot) { fail Refusal.too_far }
+  if @daylight.is_dark() { fail Refusal.too_dark }
+  @met.add(person)
+  @company = person
+}
+
+pub fn Inquiry.ask(edit self, topic: Size) -> Answer {
+  person = @company else fail Refusal.too_far
+  if not @notebook.is_topic(@case.statements, person, topic) { fail Refusal.not_a_topic }
+  if @notebook.has_asked(person, topic) { fail Refusal.asked_before }
+  if not @daylight.spend(:question) { fail Refusal.too_dark }
+  @notebook.ask(@case.statements, person, topic)
+}
+
+// Returns everything that the person knows.
+pub fn Inquiry.buy_ale(edit self) -> List<Size> {
+  person = @company else fail Refusal.too_far
+  if @notebook.drained.has(person) { fail Refusal.told_everything }
+  if @pennies == 0 { fail Refusal.no_money }
+  if not @daylight.spend(:jug_of_ale) { fail Refusal.too_dark }
+  @pennies -= 1
+  @notebook.hear_out(@case.statements, person)
 }

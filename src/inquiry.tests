@@ -1,3 +1,5 @@
+import ./court
+
 fn fresh() -> Inquiry { Inquiry.new(cases.deal(1)) }
 
 test "a step takes two minutes, and walking into a fence takes none" {
@@ -18,9 +20,54 @@ test "walking into someone finds them" {
 
 test "nobody walks after dusk, and the next day begins at the lodging" {
   var inquiry = fresh()
-  while inquiry.daylight.spend(:long_talk) {}
+  while inquiry.daylight.spend(:jug_of_ale) {}
   inquiry.spot = Spot { x: 5, y: 8 }
   _ = inquiry.walk(:east)
   expect inquiry.spot == Spot { x: 5, y: 8 }
   expect inquiry.sleep() and inquiry.spot == village.lodging and inquiry.daylight.day == 2
+}
+
+fn Inquiry.call_on(edit self, person: Person) {
+  @spot = @post_of(person).spot
+  @greet(person)
+}
+
+test "a conversation needs someone to be there" {
+  var inquiry = fresh()
+  expect inquiry.greet(:wat) fails :too_far
+  expect inquiry.ask(0) fails :too_far
+  inquiry.call_on(:cuthbert)
+  _ = inquiry.walk(:south)
+  expect inquiry.buy_ale() fails :too_far
+}
+
+test "a question takes half an hour, and one that's refused takes nothing" {
+  var inquiry = fresh()
+  inquiry.call_on(:wat)
+  _ = inquiry.ask(0)
+  expect inquiry.ask(0) fails :asked_before
+  expect inquiry.ask(each(2, 999)) fails :not_a_topic
+  expect inquiry.daylight.time_of_day() == "6:30"
+}
+
+test "there's ale for four people, at two hours each" {
+  var inquiry = fresh()
+  for person in people.villagers[..4] {
+    inquiry.call_on(person)
+    expect inquiry.buy_ale() == court.said_by(inquiry.case.statements, person)
+    expect inquiry.buy_ale() fails :told_everything
+  }
+
+  inquiry.call_on(:wat)
+  expect inquiry.buy_ale() fails :no_money
+  expect inquiry.daylight.time_of_day() == "14:00"
+}
+
+test "a conversation outlasts noon, but not dusk" {
+  var inquiry = fresh()
+  inquiry.call_on(:wat)
+  while inquiry.daylight.minute < daylight.dusk - 2 { _ = inquiry.daylight.spend(:step) }
+  _ = inquiry.ask(0)
+  expect inquiry.buy_ale() fails :too_dark
+  expect inquiry.pennies == purse
 }

@@ -1,0 +1,88 @@
+// What the advocate has learned so far, and what people tell them when they're asked.
+import ./court
+import ./people { Person }
+import ./statements { Statement }
+
+pub type Notebook {
+  // The statements that have been taken down word for word.
+  pub readonly heard: Set<Size> = Set(),
+  // Those, and the leads: statements of which only the speaker and the place in the quarrel are
+  // known.
+  pub readonly noted: Set<Size> = Set(),
+  // The people who have told everything.
+  pub readonly drained: Set<Person> = Set(),
+  // The statements that are known to have no replies but the noted ones.
+  closed: Set<Size> = Set(),
+  questions: Set<(Person, Size)> = Set(),
+}
+
+pub data Answer {
+  told: List<Size> = [],
+  // New leads to other people's replies.
+  leads: List<Size> = [],
+  // Whether there's another reply, whose speaker this person doesn't know.
+  is_there_more: Bool = false,
+}
+
+// The charges are read out on the first morning.
+pub fn Notebook.new(statements: [Statement]) -> Notebook {
+  var notebook = Notebook {}
+  for id, statement in statements {
+    if statement.is_accusation and statement.speaker.is_monk { notebook.take_down(statements, id) }
+  }
+
+  notebook
+}
+
+pub fn Notebook.has_asked(self, person: Person, topic: Size) -> Bool {
+  @questions.has((person, topic))
+}
+
+pub fn Notebook.is_closed(self, id: Size) -> Bool { @closed.has(id) }
+
+// Anyone can be asked about what has been heard, but a lead can be put only to its speaker.
+pub fn Notebook.is_topic(self, statements: [Statement], person: Person, id: Size) -> Bool {
+  @heard.has(id) or (@noted.has(id) and statements[id].speaker == person)
+}
+
+// People tell their own part in the topic, and pass on what gossip they have about the rest.
+pub fn Notebook.ask(edit self, statements: [Statement], person: Person, topic: Size) -> Answer {
+  var answer = Answer {}
+  for id, statement in statements {
+    is_reply = statement.script.answers == some(topic)
+    if statement.speaker == person and (is_reply or id == topic) {
+      answer.told.push(id)
+    } else if is_reply and not @noted.has(id) {
+      if statement.script.gossips.has(person) {
+        answer.leads.push(id)
+      } else {
+        answer.is_there_more = true
+      }
+    }
+  }
+
+  for id in answer.told { @take_down(statements, id) }
+  @noted.extend(answer.leads)
+  @questions.add((person, topic))
+  if not answer.is_there_more { @closed.add(topic) }
+  answer
+}
+
+// Returns everything that this person knows, which is just what they would say in court.
+pub fn Notebook.hear_out(edit self, statements: [Statement], person: Person) -> List<Size> {
+  told = court.said_by(statements, person)
+  for id in told { @take_down(statements, id) }
+  @drained.add(person)
+  told
+}
+
+// Nobody gives a reply without saying whose quarrel it belongs to, so all that leads up to it is
+// noted.
+fn Notebook.take_down(edit self, statements: [Statement], id: Size) {
+  @heard.add(id)
+  var next: Size? = id
+  while next is some(earlier) {
+    @noted.add(earlier)
+    next = statements[earlier].script.answers
+  }
+}

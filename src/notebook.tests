@@ -1,0 +1,49 @@
+import ./statements { Script }
+
+fn reply(speaker: Person, target: Size, gossips: [Person] = []) -> Statement {
+  Statement {
+    speaker,
+    challenges: [target],
+    script: Script { answers: target, gossips: copy gossips },
+  }
+}
+
+const sample: List<Statement> = [
+  Statement { speaker: :odo, is_accusation: true },
+  reply(:agnes, 0, [:wat, :joan]),
+  reply(:bede, 1),
+  reply(:maud, 2),
+  reply(:wat, 0, [:joan]),
+  Statement { speaker: :maud, is_accusation: true },
+]
+
+test "only the monks' charges are known at first" {
+  notebook = Notebook(sample)
+  expect notebook.heard == Set.of([0]) and notebook.noted == Set.of([0])
+}
+
+test "a person tells their own reply, and names the others that they know of" {
+  var notebook = Notebook(sample)
+  expect notebook.ask(sample, :wat, 0) == Answer { told: [4], leads: [1] }
+  expect notebook.heard == Set.of([0, 4]) and notebook.is_closed(0)
+}
+
+test "a person who has no gossip still lets on that there's more" {
+  var notebook = Notebook(sample)
+  expect notebook.ask(sample, :ralph, 0) == Answer { is_there_more: true }
+  expect not notebook.is_closed(0) and notebook.has_asked(:ralph, 0)
+}
+
+test "a lead is followed by asking its speaker" {
+  var notebook = Notebook(sample)
+  expect notebook.ask(sample, :joan, 0) == Answer { leads: [1, 4] }
+  expect notebook.is_topic(sample, :agnes, 1) and not notebook.is_topic(sample, :joan, 1)
+  expect notebook.ask(sample, :agnes, 1) == Answer { told: [1], is_there_more: true }
+  expect notebook.is_topic(sample, :joan, 1)
+}
+
+test "hearing someone out uncovers their own accusation, and the quarrels that they're part of" {
+  var notebook = Notebook(sample)
+  expect notebook.hear_out(sample, :maud) == [3, 5]
+  expect notebook.heard == Set.of([0, 3, 5]) and notebook.noted == Set.of([0, 1, 2, 3, 5])
+}
