@@ -1,12 +1,24 @@
 // The state of the interface, and how the player moves between screens. This module knows nothing
 // about drawing or keys.
 import ./cases { CaseNumber }
-import ./inquiry { Inquiry }
+import ./inquiry { Inquiry, Refusal }
+import ./notebook { Answer }
+import ./people { Person }
 import ./village { Direction }
 
-pub type Screen = title | village | night
+pub type Exchange = question(topic: Size, Answer) | ale(told: List<Size>)
 
-pub data App { inquiry: Inquiry, screen: Screen = :title, is_confirming_quit: Bool = false }
+pub type Screen = title | village | topics(Person) | exchange(Person, Exchange) | night
+
+pub data App {
+  inquiry: Inquiry,
+  screen: Screen = :title,
+  // The statement that's selected in the outline.
+  topic: Size = 0,
+  // Why the last key did nothing.
+  refusal: Refusal? = none,
+  is_confirming_quit: Bool = false,
+}
 
 pub fn App.new(number: CaseNumber) -> App { App { inquiry: Inquiry.new(cases.deal(number)) } }
 
@@ -16,10 +28,32 @@ pub fn App.go_outside(edit self) {
 }
 
 pub fn App.walk(edit self, direction: Direction) {
-  _ = @inquiry.walk(direction)
-  @go_outside()
+  if @inquiry.walk(direction) is some(person) { @greet(person) } else { @go_outside() }
+}
+
+pub fn App.greet(edit self, person: Person) {
+  @inquiry.greet(person) catch refusal { return @refuse(refusal) }
+  @screen = :topics(person)
+  statements = @inquiry.case.statements
+  @topic = @inquiry.notebook.leads().first_where(id => statements[id].speaker == person) else @topic
+}
+
+pub fn App.ask(edit self, person: Person) {
+  answer = @inquiry.ask(@topic) catch refusal { return @refuse(refusal) }
+  @screen = :exchange(person, :question(@topic, answer))
+}
+
+pub fn App.buy_ale(edit self, person: Person) {
+  told = @inquiry.buy_ale() catch refusal { return @refuse(refusal) }
+  @screen = :exchange(person, :ale(told))
+}
+
+pub fn App.resume_talk(edit self, person: Person) {
+  @screen = if @inquiry.daylight.is_dark() { :night } else { :topics(person) }
 }
 
 pub fn App.end_night(edit self) {
   if @inquiry.sleep() { @go_outside() }
 }
+
+fn App.refuse(edit self, refusal: Refusal) { @refusal = refusal }

@@ -42,6 +42,12 @@ pub fn Inquiry.neighbor(self) -> Person? {
   Person.all.first_where(person => @spot.is_beside(@post_of(person).spot))
 }
 
+// The people who have something to say that hasn't been heard yet, so far as the advocate knows.
+pub fn Inquiry.people_to_find(self) -> List<Person> {
+  leads = @notebook.leads()
+  Person.all.filter(person => leads.any(id => @case.statements[id].speaker == person))
+}
+
 // Returns false if the three days are over.
 pub fn Inquiry.sleep(edit self) -> Bool {
   if not @daylight.sleep() { return false }

@@ -4,6 +4,7 @@ import extra/tui { Style }
 
 pub const gold = Style { color: :yellow, bold: true }
 pub const pink = Style { color: :numbered(211), bold: true }
+pub const lead = Style { color: :yellow }
 pub const faint = Style { dim: true }
 
 pub const pig_portrait = """
@@ -37,4 +38,12 @@ pub fn page(heading: Str, children: fn()) {
 
 pub fn is_going_on(help: Str) -> Bool {
   ui.is_pressed(:enter, help: help) or ui.is_pressed(:char(' '))
+}
+
+// A list of `items` that returns the selected one. It can't be empty.
+pub fn choose<T: Copy + Equal>(name: Str, items: [T], selected: T, show: fn(T)) -> T {
+  var at = ui.list(name, items.size, items.find(selected) else 0, i => show(items[i]))
+  if (ui.is_pressed(:char('k')) or ui.is_pressed(:char('w'))) and at > 0 { at -= 1 }
+  if (ui.is_pressed(:char('j')) or ui.is_pressed(:char('s'))) and at + 1 < items.size { at += 1 }
+  items[at]
 }

@@ -34,6 +34,11 @@ pub fn Notebook.new(statements: [Statement]) -> Notebook {
   notebook
 }
 
+// The noted statements, each followed by the replies to it.
+pub fn Notebook.outline(self) -> List<Size> { @noted.keys().sorted() }
+
+pub fn Notebook.leads(self) -> List<Size> { @outline().filter(id => not @heard.has(id)) }
+
 pub fn Notebook.has_asked(self, person: Person, topic: Size) -> Bool {
   @questions.has((person, topic))
 }

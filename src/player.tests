@@ -2,7 +2,10 @@
 import extra/term_ui as ui
 import ./app { App }
 import ./cases { CaseNumber }
+import ./people { Person }
+import ./routes
 import ./view
+import ./village { Direction }
 
 pub data Player { app: App, session: ui.Session }
 
@@ -14,4 +17,28 @@ pub fn Player.new(number: CaseNumber, size: (Int, Int) = (80, 24)) -> Player {
 pub fn Player.press(edit self, keys: Str) -> Text {
   @session.send_keys(keys, uses_alt: false)
   @session.render((edit provider) => with ui.View = edit provider { view.show(edit @app) }).text()
+}
+
+// Goes from the title page to the first morning.
+pub fn Player.begin(edit self) { _ = @press("\r") }
+
+table key_for(direction: Direction) -> Str {
+  :north => "w"
+  :south => "s"
+  :west  => "a"
+  :east  => "d"
+}
+
+// Walks to someone and starts to talk, unless night falls first.
+pub fn Player.visit(edit self, person: Person) {
+  while @app.screen is :village {
+    inquiry = @app.inquiry
+    shift = inquiry.daylight.shift()
+    goal = inquiry.post_of(person).spot
+    steps = routes.route(inquiry.spot, goal, shift) else panic("everyone can be reached")
+    if steps.is_empty() { _ = @press("\r") }
+    for direction in steps {
+      if @app.inquiry.daylight.shift() == shift { _ = @press(key_for(direction)) }
+    }
+  }
 }

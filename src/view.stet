@@ -2,6 +2,7 @@
 import extra/term_ui as ui
 import ./app { App }
 import ./pages
+import ./talk_view
 import ./village_view
 
 // On a larger terminal, the game sits in the middle.
@@ -10,6 +11,12 @@ const max_rows = 30
 
 // This runs again after every key, so the state may change only inside a handler.
 pub fn show(edit app: App) {
+  // A refusal is shown until the next key.
+  ui.intercept_keys(_ => {
+    app.refusal = none
+    false
+  })
+
   ui.with_size((columns, rows) => {
     margins = (max(columns - max_columns, 0) / 2, max(rows - max_rows, 0) / 2)
     ui.column(height: :fill, padding: margins, () => {
@@ -29,6 +36,8 @@ fn current_screen(edit app: App) {
   match app.screen {
     :title => pages.title(edit app)
     :village => village_view.show(edit app)
+    :topics(person) => talk_view.topics(edit app, person)
+    :exchange(person, said) => talk_view.exchange(edit app, person, said)
     :night => pages.night(edit app)
   }
 }

@@ -1,8 +1,8 @@
 // The map, with the time above it and a few words below it.
 import extra/term_ui as ui
-import extra/tui { Frame, Key, Run, Style }
+import extra/tui { Color, Frame, Key, Run, Style }
 import ./app { App }
-import ./daylight { Daylight }
+import ./daylight
 import ./inquiry { Inquiry }
 import ./look
 import ./people { Person }
@@ -32,7 +32,7 @@ table style_of(terrain: Terrain) -> Style {
 const caption_rows = 3
 
 pub fn show(edit app: App) {
-  clock(app.inquiry.daylight)
+  clock(app.inquiry)
   ui.with_size((_, rows) => ui.column(padding: (1, 0), () => {
     map_rows = (rows - caption_rows).clamp(1, village.height)
     ui.canvas(height: :fixed(map_rows), (edit frame) => draw_map(edit frame, app.inquiry))
@@ -45,14 +45,18 @@ pub fn show(edit app: App) {
       if ui.is_pressed(key) { app.walk(direction) }
     }
   }
+
+  if app.inquiry.neighbor() is some(person) and look.is_going_on("talk") { app.greet(person) }
 }
 
 // The day and the hour, and the sun's way across the sky at half an hour to a cell.
-pub fn clock(light: Daylight) {
+pub fn clock(inquiry: Inquiry) {
+  light = inquiry.daylight
   cells = (daylight.dusk - daylight.dawn) / 30
   passed = min((light.minute - daylight.dawn) / 30, cells)
   ui.row(padding: (1, 0), () => {
     ui.label("Day {light.day} of {daylight.day_count}, {light.time_of_day()}", style: look.gold)
+    ui.label("   {inquiry.pennies.with_noun("penny", "pennies")}")
     ui.spacer()
     ui.styled_text(
       runs: [
@@ -76,8 +80,10 @@ fn caption(inquiry: Inquiry) -> Text {
   }
 
   seen = Person.all.filter(person => inquiry.spot.can_see(inquiry.post_of(person).spot))
-  if seen.is_empty() { return "There is nobody in sight." }
-  "In sight: {seen.map(person => person.full_name()).join(", ")}."
+  sight = if seen.is_empty() { "nobody" } else { seen.map(person => person.full_name()).join(", ") }
+  leads =
+    inquiry.people_to_find().map(person => "{person.called} ({inquiry.post_of(person).place})")
+  "In sight: {sight}." + if leads.is_empty() { "" } else { "\nLeads: {leads.join(", ")}." }
 }
 
 fn draw_map(edit frame: Frame, inquiry: Inquiry) {
@@ -103,16 +109,15 @@ fn first_shown(center: Int, room: Size, whole: Size) -> Int {
 // The advocate comes last, to be drawn over anyone who comes to work on the same spot.
 fn figures(inquiry: Inquiry) -> List<(Spot, Text, Style)> {
   var found: List<(Spot, Text, Style)> = [(village.pig_spot, "P", look.pink)]
+  leads = inquiry.people_to_find()
   for person in Person.all {
     spot = inquiry.post_of(person).spot
-    style = Style {
-      color: if person.is_monk { :magenta } else { :cyan },
-      bold: true,
-      reverse: true,
+    has_lead = leads.has(person)
+    if has_lead or inquiry.met.has(person) or inquiry.spot.can_see(spot) {
+      color: Color = if has_lead { :yellow } else if person.is_monk { :magenta } else { :cyan }
+      found.push((spot, person.initial, Style { color, bold: true, reverse: true }))
     }
-
-    if inquiry.spot.can_see(spot) { found.push((spot, person.initial, style)) }
   }
 
-  found + [(inquiry.spot, "@", Style { ..look.gold, reverse: true })]
+  found + [(inquiry.spot, "@", Style { bold: true, reverse: true })]
 }

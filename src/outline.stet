@@ -1,0 +1,56 @@
+// Draws statements: as the rows of an outline, and as quotations.
+import extra/term_ui as ui
+import extra/tui { Run, Style }
+import ./inquiry { Inquiry }
+import ./look
+import ./statements { Statement }
+
+pub fn side_style(statement: Statement) -> Style {
+  Style { color: if statement.helps_the_pig() { :green } else { :red } }
+}
+
+fn branch(statement: Statement) -> Text {
+  script = statement.script
+  if script.depth == 0 { return "" }
+  "  ".repeat(script.depth - 1) + if script.is_denial { "↕ " } else { "└ " }
+}
+
+pub fn row(statement: Statement) -> List<Run> {
+  [
+    Run { text: branch(statement), style: look.faint },
+    Run { text: "{statement.speaker.called}: ", style: Style { bold: statement.is_accusation } },
+    Run {
+      text: statement.script.gist,
+      style: Style { ..side_style(statement), bold: statement.is_accusation },
+    },
+  ]
+}
+
+// A lead shows who speaks, and not what they say.
+pub fn notebook_row(inquiry: Inquiry, id: Size) -> List<Run> {
+  statement = inquiry.case.statements[id]
+  if inquiry.notebook.heard.has(id) { return row(statement) }
+  [
+    Run { text: branch(statement), style: look.faint },
+    Run { text: "{statement.speaker.called} has something to say", style: look.lead },
+  ]
+}
+
+// One line, with a remark at its right end.
+pub fn line(take runs: List<Run>, remark: Str) {
+  ui.row(gap: 1, () => {
+    ui.styled_text(runs, wraps: false, width: :fill)
+    ui.label(remark, style: look.faint)
+  })
+}
+
+pub fn quotation(statement: Statement) {
+  ui.text("“{statement.script.words}”", style: side_style(statement))
+}
+
+// Says what the statement is aimed at.
+pub fn bearing(statements: [Statement], id: Size) -> Text {
+  script = statements[id].script
+  target = script.answers else return "An accusation about {script.subject}"
+  "About {script.subject}, against {statements[target].speaker.called}"
+}

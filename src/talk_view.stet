@@ -1,0 +1,107 @@
+// A conversation: the list of things to ask about, and then the answer.
+import extra/term_ui as ui
+import ./app { App, Exchange }
+import ./daylight { Effort }
+import ./inquiry { Inquiry, Refusal }
+import ./look
+import ./notebook { Answer }
+import ./outline
+import ./people { Person }
+import ./village
+import ./village_view
+
+table refusal_text(refusal: Refusal) -> Str {
+  :too_far         => "There is nobody here to talk to."
+  :too_dark        => "It is too dark for that."
+  :not_a_topic     => "Only the person who has that to say can tell you what it is."
+  :asked_before    => "You have asked that already."
+  :told_everything => "Another jug would only get you the same again, with singing."
+  :no_money        => "Your purse is empty, and your client has no assets but herself."
+}
+
+pub fn topics(edit app: App, person: Person) {
+  village_view.clock(app.inquiry)
+  ui.column(height: :fill, gap: 1, padding: (1, 1), () => {
+    ui.text("{person.full_name()} is {app.inquiry.post_of(person).work}.")
+    ids = app.inquiry.notebook.outline()
+    app.topic = look.choose("topics", ids, app.topic, id => {
+      outline.line(outline.notebook_row(app.inquiry, id), remark(app.inquiry, person, id))
+    })
+
+    if app.refusal is some(refusal) {
+      ui.text(refusal_text(refusal), style: look.gold)
+    } else {
+      ui.text("Choose a claim to ask about, or buy ale to hear all that {person.called} knows.")
+    }
+  })
+
+  if look.is_going_on("ask ({Effort.question.minutes} min)") { app.ask(person) }
+  if ui.is_pressed(:char('b'), help: "buy ale (1 penny, {Effort.jug_of_ale.minutes / 60} hours)") {
+    app.buy_ale(person)
+  }
+
+  if ui.is_pressed(:escape, help: "leave") { app.go_outside() }
+}
+
+fn remark(inquiry: Inquiry, person: Person, id: Size) -> Str {
+  notebook = inquiry.notebook
+  if notebook.has_asked(person, id) { return "asked" }
+  if not notebook.is_topic(inquiry.case.statements, person, id) { return "" }
+  if not notebook.heard.has(id) { return "◄ ask this" }
+  if notebook.is_closed(id) { "" } else { "worth asking" }
+}
+
+pub fn exchange(edit app: App, person: Person, said: Exchange) {
+  village_view.clock(app.inquiry)
+  look.page(person.full_name(), () => match said {
+    :question(topic, answer) => answer_page(app.inquiry, person, topic, answer)
+    :ale(told) => {
+      ui.text("You stand {person.called} a jug of ale, and it all comes out.")
+      quotations(app.inquiry, told)
+      ui.text("That is everything {person.called} would say in court.")
+    }
+  })
+
+  if look.is_going_on("go on") { app.resume_talk(person) }
+  if ui.is_pressed(:escape, help: "leave") { app.go_outside() }
+}
+
+fn answer_page(inquiry: Inquiry, person: Person, topic: Size, answer: Answer) {
+  statements = inquiry.case.statements
+  asked = statements[topic]
+  if asked.speaker == person {
+    ui.text("You ask what {person.called} has to say about {asked.script.subject}.")
+  } else {
+    ui.text("You mention that {asked.speaker.called} says {asked.script.gist}.")
+  }
+
+  quotations(inquiry, answer.told)
+  for id in answer.leads {
+    other = statements[id].speaker
+    ui.text("“{other.full_name()} would dispute that. Try {whereabouts(other)}.”", style: look.lead)
+  }
+
+  ui.text(
+    if answer.is_there_more {
+      "“Somebody was disputing that, but I forget who. Ask around.”"
+    } else if statements.any(other => other.script.answers == some(topic)) {
+      "“That's all the dispute there is about it, or I'd have heard.”"
+    } else {
+      "“Nobody disputes that, or I'd have heard.”"
+    }
+  )
+}
+
+fn quotations(inquiry: Inquiry, ids: [Size]) {
+  for id in ids {
+    ui.column(() => {
+      ui.label("{outline.bearing(inquiry.case.statements, id)}:", style: look.faint)
+      outline.quotation(inquiry.case.statements[id])
+    })
+  }
+}
+
+pub fn whereabouts(person: Person) -> Text {
+  "the {village.post(person, :morning).place} in the morning, "
+    + "or the {village.post(person, :afternoon).place} after noon"
+}
