@@ -17,6 +17,7 @@ pub type Notebook {
 }
 
 pub data Answer {
+  // The person's own statements that hadn't been heard before.
   told: List<Size> = [],
   // New leads to other people's replies.
   leads: List<Size> = [],
@@ -56,7 +57,7 @@ pub fn Notebook.ask(edit self, statements: [Statement], person: Person, topic: S
   for id, statement in statements {
     is_reply = statement.script.answers == some(topic)
     if statement.speaker == person and (is_reply or id == topic) {
-      answer.told.push(id)
+      if not @heard.has(id) { answer.told.push(id) }
     } else if is_reply and not @noted.has(id) {
       if statement.script.gossips.has(person) {
         answer.leads.push(id)

@@ -28,6 +28,12 @@ test "a person tells their own reply, and names the others that they know of" {
   expect notebook.heard == Set.of([0, 4]) and notebook.is_closed(0)
 }
 
+test "nobody repeats what they've already told" {
+  var notebook = Notebook(sample)
+  _ = notebook.ask(sample, :wat, 0)
+  expect notebook.ask(sample, :wat, 4) == Answer {} and notebook.is_closed(4)
+}
+
 test "a person who has no gossip still lets on that there's more" {
   var notebook = Notebook(sample)
   expect notebook.ask(sample, :ralph, 0) == Answer { is_there_more: true }

@@ -69,27 +69,32 @@ pub fn exchange(edit app: App, person: Person, said: Exchange) {
 fn answer_page(inquiry: Inquiry, person: Person, topic: Size, answer: Answer) {
   statements = inquiry.case.statements
   asked = statements[topic]
-  if asked.speaker == person {
-    ui.text("You ask what {person.called} has to say about {asked.script.subject}.")
-  } else {
-    ui.text("You mention that {asked.speaker.called} says {asked.script.gist}.")
-  }
-
-  quotations(inquiry, answer.told)
-  for id in answer.leads {
-    other = statements[id].speaker
-    ui.text("“{other.full_name()} would dispute that. Try {whereabouts(other)}.”", style: look.lead)
-  }
-
   ui.text(
-    if answer.is_there_more {
-      "“Somebody was disputing that, but I forget who. Ask around.”"
-    } else if statements.any(other => other.script.answers == some(topic)) {
-      "“That's all the dispute there is about it, or I'd have heard.”"
+    if answer.told.has(topic) {
+      "You ask what {person.called} has to say about {asked.script.subject}."
     } else {
-      "“Nobody disputes that, or I'd have heard.”"
+      "You ask about {asked.speaker.called}'s claim that {asked.script.gist}."
     }
   )
+
+  quotations(inquiry, answer.told)
+  whom = if asked.speaker == person { "me" } else { asked.speaker.called }
+  for id in answer.leads {
+    other = statements[id].speaker
+    ui.text(
+      "“{other.full_name()} disagrees with {whom}. Try {whereabouts(other)}.”",
+      style: look.lead,
+    )
+  }
+
+  is_disputed = statements.any(other => other.script.answers == some(topic))
+  ui.text(closing_words(answer.is_there_more, is_disputed).replace("$", whom))
+}
+
+table closing_words(is_there_more: Bool, is_disputed: Bool) -> Str {
+  true  | _     => "“There was somebody contradicting $, but I forget who. Ask around.”"
+  false | true  => "“Nobody else contradicts $ about that, or I'd have heard.”"
+  false | false => "“Nobody contradicts $ about that, or I'd have heard.”"
 }
 
 fn quotations(inquiry: Inquiry, ids: [Size]) {
