@@ -8,7 +8,7 @@ import ./village { Direction }
 
 pub type Exchange = question(topic: Size, Answer) | ale(told: List<Size>)
 
-pub type Screen = title | village | topics(Person) | exchange(Person, Exchange) | night
+pub type Screen = title | village | topics(Person) | exchange(Person, Exchange) | notebook | night
 
 pub data App {
   inquiry: Inquiry,
@@ -50,6 +50,11 @@ pub fn App.buy_ale(edit self, person: Person) {
 
 pub fn App.resume_talk(edit self, person: Person) {
   @screen = if @inquiry.daylight.is_dark() { :night } else { :topics(person) }
+}
+
+pub fn App.toggle_summons(edit self, person: Person) {
+  if @inquiry.summoned.has(person) { return @inquiry.dismiss(person) }
+  @inquiry.summon(person) catch refusal { @refuse(refusal) }
 }
 
 pub fn App.end_night(edit self) {

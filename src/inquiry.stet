@@ -1,5 +1,6 @@
 // The advocate's three days in the village: where they are, and what they may do there.
 import ./cases { Case }
+import ./court { Hearing }
 import ./daylight { Daylight }
 import ./notebook { Answer, Notebook }
 import ./people { Person }
@@ -8,7 +9,16 @@ import ./village { Direction, Spot }
 // A penny buys a jug of ale. With enough of them, there would be no need to ask anyone anything.
 pub const purse = 4
 
-pub type Refusal = too_far | too_dark | not_a_topic | asked_before | told_everything | no_money
+pub type Refusal =
+  | too_far
+  | too_dark
+  | not_a_topic
+  | asked_before
+  | told_everything
+  | no_money
+  | monk
+  | not_met
+  | bench_is_full
 
 pub type Inquiry {
   pub readonly case: Case,
@@ -17,9 +27,13 @@ pub type Inquiry {
   pub readonly notebook: Notebook,
   pub readonly met: Set<Person> = Set(),
   pub readonly pennies: Size = purse,
+  // In the order that they will testify.
+  pub readonly summoned: List<Person> = [],
   // Someone who is in conversation stays for the rest of it, even if noon calls them elsewhere.
   company: Person? = none,
 }
+  claim @summoned.size <= 3
+  claim every person in @summoned { @met.has(person) and not person.is_monk }
 
 pub fn Inquiry.new(take case: Case) -> Inquiry {
   notebook = Notebook.new(case.statements)
@@ -78,4 +92,25 @@ pub fn Inquiry.buy_ale(edit self) -> List<Size> {
   if not @daylight.spend(:jug_of_ale) { fail Refusal.too_dark }
   @pennies -= 1
   @notebook.hear_out(@case.statements, person)
+}
+
+// A summons costs nothing, and can be withdrawn until the trial.
+pub fn Inquiry.summon(edit self, person: Person) {
+  require not @summoned.has(person)
+
+  claim succeeds == (@met.has(person) and not person.is_monk and (old @summoned).size < 3)
+  claim @summoned == if succeeds { old @summoned + [person] } else { old @summoned }
+
+  if person.is_monk { fail Refusal.monk }
+  if not @met.has(person) { fail Refusal.not_met }
+  if @summoned.size == cases.max_witnesses { fail Refusal.bench_is_full }
+  @summoned.push(person)
+}
+
+pub fn Inquiry.dismiss(edit self, person: Person) { @summoned.retain(other => other != person) }
+
+// How the trial would go if the witnesses said only what's in the notebook.
+pub fn Inquiry.rehearse(self) -> Hearing {
+  testimony = court.hold_trial(@case.statements, @summoned).heard
+  court.decide(@case.statements, testimony.filter(id => @notebook.heard.has(id)))
 }

@@ -1,5 +1,3 @@
-import ./court
-
 fn fresh() -> Inquiry { Inquiry.new(cases.deal(1)) }
 
 test "a step takes two minutes, and walking into a fence takes none" {
@@ -70,4 +68,27 @@ test "a conversation outlasts noon, but not dusk" {
   _ = inquiry.ask(0)
   expect inquiry.buy_ale() fails :too_dark
   expect inquiry.pennies == purse
+}
+
+test "three villagers may be summoned, once they have been met" {
+  var inquiry = fresh()
+  expect inquiry.summon(:wat) fails :not_met
+  for person in Person.all { inquiry.call_on(person) }
+  expect inquiry.summon(:odo) fails :monk
+  for person in [Person.wat, :joan, :maud] { inquiry.summon(person) }
+  expect inquiry.summon(:agnes) fails :bench_is_full
+  inquiry.dismiss(:joan)
+  inquiry.summon(:agnes)
+  expect inquiry.summoned == [:wat, :maud, :agnes]
+}
+
+test "a rehearsal gives away nothing that isn't in the notebook" {
+  var inquiry = fresh()
+  for person in inquiry.case.solution.sorted_by(person => person.name) {
+    inquiry.call_on(person)
+    inquiry.summon(person)
+  }
+
+  expect Set.of(inquiry.rehearse().heard) == inquiry.notebook.heard
+  expect inquiry.rehearse().verdict == :guilty
 }

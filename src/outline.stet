@@ -2,6 +2,7 @@
 import extra/term_ui as ui
 import extra/tui { Run, Style }
 import ./inquiry { Inquiry }
+import ./judge { Finding }
 import ./look
 import ./statements { Statement }
 
@@ -35,6 +36,15 @@ pub fn notebook_row(inquiry: Inquiry, id: Size) -> List<Run> {
     Run { text: "{statement.speaker.called} has something to say", style: look.lead },
   ]
 }
+
+// Goes before a row.
+pub table mark(finding: Finding) -> Run {
+  :accepted(_)    => Run { text: "✓ ", style: Style { bold: true } }
+  :defeated(_, _) => Run { text: "✗ ", style: Style { bold: true } }
+  :unresolved     => Run { text: "? ", style: look.gold }
+}
+
+pub const no_mark = Run { text: "  " }
 
 // One line, with a remark at its right end.
 pub fn line(take runs: List<Run>, remark: Str) {

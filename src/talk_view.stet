@@ -2,22 +2,13 @@
 import extra/term_ui as ui
 import ./app { App, Exchange }
 import ./daylight { Effort }
-import ./inquiry { Inquiry, Refusal }
+import ./inquiry { Inquiry }
 import ./look
 import ./notebook { Answer }
 import ./outline
 import ./people { Person }
 import ./village
 import ./village_view
-
-table refusal_text(refusal: Refusal) -> Str {
-  :too_far         => "There is nobody here to talk to."
-  :too_dark        => "It is too dark for that."
-  :not_a_topic     => "Only the person who has that to say can tell you what it is."
-  :asked_before    => "You have asked that already."
-  :told_everything => "Another jug would only get you the same again, with singing."
-  :no_money        => "Your purse is empty, and your client has no assets but herself."
-}
 
 pub fn topics(edit app: App, person: Person) {
   village_view.clock(app.inquiry)
@@ -28,11 +19,7 @@ pub fn topics(edit app: App, person: Person) {
       outline.line(outline.notebook_row(app.inquiry, id), remark(app.inquiry, person, id))
     })
 
-    if app.refusal is some(refusal) {
-      ui.text(refusal_text(refusal), style: look.gold)
-    } else {
-      ui.text("Choose a claim to ask about, or buy ale to hear all that {person.called} knows.")
-    }
+    ui.text("Choose a claim to ask about, or buy ale to hear all that {person.called} knows.")
   })
 
   if look.is_going_on("ask ({Effort.question.minutes} min)") { app.ask(person) }

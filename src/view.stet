@@ -1,6 +1,9 @@
 // Chooses the screen to show, and handles the keys that work on all of them.
 import extra/term_ui as ui
 import ./app { App }
+import ./inquiry { Refusal }
+import ./look
+import ./notebook_view
 import ./pages
 import ./talk_view
 import ./village_view
@@ -8,6 +11,18 @@ import ./village_view
 // On a larger terminal, the game sits in the middle.
 const max_columns = 80
 const max_rows = 30
+
+table refusal_text(refusal: Refusal) -> Str {
+  :too_far         => "There is nobody here to talk to."
+  :too_dark        => "It is too dark for that."
+  :not_a_topic     => "Only the person who has that to say can tell you what it is."
+  :asked_before    => "You have asked that already."
+  :told_everything => "Another jug would only get you the same again, with singing."
+  :no_money        => "Your purse is empty, and your client has no assets but herself."
+  :monk            => "The monks will testify whether you like it or not."
+  :not_met         => "You can't summon someone whom you haven't met."
+  :bench_is_full   => "The court will hear only three witnesses. Dismiss one first."
+}
 
 // This runs again after every key, so the state may change only inside a handler.
 pub fn show(edit app: App) {
@@ -25,7 +40,13 @@ pub fn show(edit app: App) {
         if app.screen is :title { ui.quit() } else { app.is_confirming_quit = true }
       }
 
-      ui.row(padding: (1, 0), () => ui.key_help())
+      ui.column(padding: (1, 0), () => {
+        if app.refusal is some(why) {
+          ui.text(refusal_text(why), style: look.gold)
+        } else {
+          ui.key_help()
+        }
+      })
     })
   })
 
@@ -38,6 +59,7 @@ fn current_screen(edit app: App) {
     :village => village_view.show(edit app)
     :topics(person) => talk_view.topics(edit app, person)
     :exchange(person, said) => talk_view.exchange(edit app, person, said)
+    :notebook => notebook_view.show(edit app)
     :night => pages.night(edit app)
   }
 }

@@ -1,0 +1,69 @@
+// The notebook: every quarrel as an outline, marked with how the judge would rule on it.
+import extra/term_ui as ui
+import extra/tui { Style }
+import ./app { App }
+import ./court { Hearing, Verdict }
+import ./inquiry { Inquiry }
+import ./look
+import ./outline
+import ./talk_view
+
+table forecast_text(verdict: Verdict) -> (Str, Style) {
+  :guilty     => ("she would be convicted.", Style { color: :red, bold: true })
+  :not_proven => ("she would go free, on a doubt.", look.gold)
+  :innocent   => ("she would be cleared.", Style { color: :green, bold: true })
+}
+
+pub fn show(edit app: App) {
+  rehearsal = app.inquiry.rehearse()
+  ui.column(height: :fill, padding: (1, 0), () => {
+    ui.row(() => {
+      ui.label("Notebook", style: look.gold)
+      ui.spacer()
+      ui.label("✓ accepted  ✗ defeated  ? unresolved  └ challenges  ↕ both ways", style: look.faint)
+    })
+
+    ui.separator()
+    ids = app.inquiry.notebook.outline()
+    app.topic = look.choose("outline", ids, app.topic, id => row(app.inquiry, rehearsal, id))
+    ui.separator()
+    ui.column(height: :fixed(2), () => details(app.inquiry, app.topic))
+    ui.separator()
+    forecast(app.inquiry, rehearsal)
+  })
+
+  speaker = app.inquiry.case.statements[app.topic].speaker
+  verb = if app.inquiry.summoned.has(speaker) { "dismiss" } else { "summon" }
+  if look.is_going_on("{verb} {speaker.called}") { app.toggle_summons(speaker) }
+  if ui.is_pressed(:escape, help: "close") or ui.is_pressed(:char('n')) { app.go_outside() }
+}
+
+fn row(inquiry: Inquiry, rehearsal: Hearing, id: Size) {
+  mark = if rehearsal.heard.has(id) {
+    outline.mark(rehearsal.findings[id])
+  } else {
+    outline.no_mark
+  }
+
+  is_open = inquiry.notebook.heard.has(id) and not inquiry.notebook.is_closed(id)
+  outline.line(
+    [mark] + outline.notebook_row(inquiry, id),
+    if is_open { "worth asking" } else { "" },
+  )
+}
+
+fn details(inquiry: Inquiry, id: Size) {
+  statement = inquiry.case.statements[id]
+  if inquiry.notebook.heard.has(id) { return outline.quotation(statement) }
+  ui.text("Look for {statement.speaker.full_name()} at {talk_view.whereabouts(statement.speaker)}.")
+}
+
+pub fn forecast(inquiry: Inquiry, rehearsal: Hearing) {
+  names = inquiry.summoned.map(person => person.called).join(", ")
+  ui.label("Summoned: {if names.is_empty() { "nobody" } else { names }}")
+  (outcome, style) = forecast_text(rehearsal.verdict)
+  ui.styled_text([
+    tui.Run { text: "If nobody said more than is in your notebook, " },
+    tui.Run { text: outcome, style },
+  ])
+}
