@@ -1,0 +1,117 @@
+// Turns a hearing into scenes, and gives the judge his words. The findings were all made
+// beforehand, so nothing here can change the verdict.
+import ./court { Hearing }
+import ./judge { Finding }
+import ./people { Person }
+import ./statements { Statement }
+
+pub type Scene =
+  | testimony(Person)
+  | matter(accusation: Size)
+  | ruling(accusation: Size, id: Size)
+  | verdict
+
+pub type Trial {
+  pub readonly statements: List<Statement>,
+  pub readonly hearing: Hearing,
+  scenes: List<Scene>,
+  at: Size = 0,
+}
+
+pub fn Trial.new(statements: [Statement], witnesses: [Person]) -> Trial {
+  hearing = court.hold_trial(statements, witnesses)
+  var trial = Trial { statements: copy statements, hearing, scenes: [] }
+  for person in people.monks + witnesses { trial.scenes.push(:testimony(person)) }
+  for accusation in trial.accusations() {
+    trial.scenes.push(:matter(accusation))
+    for id in trial.order_of_rulings(accusation) { trial.scenes.push(:ruling(accusation, id)) }
+  }
+
+  trial.scenes.push(:verdict)
+  trial
+}
+
+pub fn Trial.scene(self) -> Scene { @scenes[@at] }
+
+pub fn Trial.go_on(edit self) {
+  if @at + 1 < @scenes.size { @at += 1 }
+}
+
+pub fn Trial.go_back(edit self) {
+  if @at > 0 { @at -= 1 }
+}
+
+pub fn Trial.accusations(self) -> List<Size> {
+  @hearing.heard.filter(id => @statements[id].is_accusation).sorted()
+}
+
+// The accusation and the testimony that bears on it, as an outline. A reply to someone who didn't
+// testify bears on nothing.
+pub fn Trial.quarrel(self, accusation: Size) -> List<Size> {
+  var ids: List<Size> = [accusation]
+  for id in @hearing.heard.sorted() {
+    if @statements[id].script.answers is some(target) and ids.has(target) { ids.push(id) }
+  }
+
+  ids
+}
+
+// The rulings in the order that they were made, and then what's unresolved, from the circles up.
+fn Trial.order_of_rulings(self, accusation: Size) -> List<Size> {
+  @quarrel(accusation).sorted_by(id => match @hearing.findings[id] {
+    :accepted(turn) | :defeated(turn, _) => (0, Int(turn))
+    :unresolved => (1, -Int(id))
+  })
+}
+
+// The finding on a statement, once the judge has come to it.
+pub fn Trial.finding_so_far(self, id: Size) -> Finding? {
+  is_ruled = @scenes[..@at + 1].any(scene => scene is :ruling(_, ruled) and ruled == id)
+  if is_ruled { @hearing.findings[id] } else { none }
+}
+
+pub fn Trial.speech(self, id: Size) -> Text {
+  statement = @statements[id]
+  finding = @hearing.findings[id]
+  reason = match finding {
+    :accepted(_) => @reason_to_accept(id)
+    :defeated(_, by) => "But I have accepted what {@statements[by].speaker.called} says against it."
+    :unresolved => @reason_to_doubt(id)
+  }
+
+  "{statement.speaker.called} says that {statement.script.gist}. {reason} "
+    + conclusion(statement.is_accusation, finding)
+}
+
+table conclusion(is_accusation: Bool, finding: Finding) -> Str {
+  false | :accepted(_)    => "I accept it."
+  false | :defeated(_, _) => "It is defeated."
+  false | :unresolved     => "I can make nothing of it."
+  true  | :accepted(_)    => "The accusation stands."
+  true  | :defeated(_, _) => "The accusation falls."
+  true  | :unresolved     => "The accusation is not proven."
+}
+
+fn Trial.reason_to_accept(self, id: Size) -> Text {
+  challengers = @challengers(id)
+  if challengers.is_empty() { return "Nobody has challenged that." }
+  "That was challenged by {@names(challengers)}, but every challenge is defeated."
+}
+
+fn Trial.reason_to_doubt(self, id: Size) -> Text {
+  doubts = @challengers(id).filter(other => @hearing.findings[other] is :unresolved)
+  if @statements[id].script.answers is some(target) and doubts.has(target) {
+    return "That contradicts {@names([target])}, who contradicts it in turn, and nothing "
+      + "settles which is right. A circle proves nothing."
+  }
+
+  "The challenge from {@names(doubts)} is neither accepted nor defeated."
+}
+
+fn Trial.challengers(self, id: Size) -> List<Size> {
+  @hearing.heard.filter(other => @statements[other].challenges.has(id))
+}
+
+fn Trial.names(self, ids: [Size]) -> Text {
+  ids.map(id => @statements[id].speaker.called).join(" and ")
+}
