@@ -4,17 +4,29 @@ import ./cases { CaseNumber }
 import ./inquiry { Inquiry, Refusal }
 import ./notebook { Answer }
 import ./people { Person }
+import ./trial { Trial }
 import ./village { Direction }
 
 pub type Exchange = question(topic: Size, Answer) | ale(told: List<Size>)
 
-pub type Screen = title | village | topics(Person) | exchange(Person, Exchange) | notebook | night
+pub type Screen =
+  | title
+  | village
+  | topics(Person)
+  | exchange(Person, Exchange)
+  | notebook
+  | summons
+  | night
+  | trial(Trial)
 
 pub data App {
   inquiry: Inquiry,
   screen: Screen = :title,
   // The statement that's selected in the outline.
   topic: Size = 0,
+  // The villager who is selected in the list of witnesses.
+  witness: Person = :agnes,
+  is_day_of_trial: Bool = false,
   // Why the last key did nothing.
   refusal: Refusal? = none,
   is_confirming_quit: Bool = false,
@@ -22,9 +34,15 @@ pub data App {
 
 pub fn App.new(number: CaseNumber) -> App { App { inquiry: Inquiry.new(cases.deal(number)) } }
 
-// Goes back to the village, unless the day has ended in the meantime.
+// Goes back to the village, unless the day has ended, or all three have.
 pub fn App.go_outside(edit self) {
-  @screen = if @inquiry.daylight.is_dark() { :night } else { :village }
+  @screen = if @is_day_of_trial {
+    :summons
+  } else if @inquiry.daylight.is_dark() {
+    :night
+  } else {
+    :village
+  }
 }
 
 pub fn App.walk(edit self, direction: Direction) {
@@ -58,7 +76,12 @@ pub fn App.toggle_summons(edit self, person: Person) {
 }
 
 pub fn App.end_night(edit self) {
-  if @inquiry.sleep() { @go_outside() }
+  @is_day_of_trial = not @inquiry.sleep()
+  @go_outside()
+}
+
+pub fn App.begin_trial(edit self) {
+  @screen = :trial(Trial.new(@inquiry.case.statements, @inquiry.summoned))
 }
 
 fn App.refuse(edit self, refusal: Refusal) { @refusal = refusal }

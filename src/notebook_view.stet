@@ -35,6 +35,7 @@ pub fn show(edit app: App) {
   speaker = app.inquiry.case.statements[app.topic].speaker
   verb = if app.inquiry.summoned.has(speaker) { "dismiss" } else { "summon" }
   if look.is_going_on("{verb} {speaker.called}") { app.toggle_summons(speaker) }
+  if ui.is_pressed(:char('c'), help: "choose witnesses") { app.screen = :summons }
   if ui.is_pressed(:escape, help: "close") or ui.is_pressed(:char('n')) { app.go_outside() }
 }
 

@@ -42,3 +42,12 @@ pub fn Player.visit(edit self, person: Person) {
     }
   }
 }
+
+// Opens the list of witnesses, and summons these.
+pub fn Player.summon(edit self, witnesses: [Person]) {
+  _ = @press("c")
+  for person in witnesses {
+    row = people.villagers.find(person) else panic("a witness is a villager")
+    _ = @press("\x1b[H" + "j".repeat(row) + "\r")
+  }
+}

@@ -5,7 +5,9 @@ import ./inquiry { Refusal }
 import ./look
 import ./notebook_view
 import ./pages
+import ./summons_view
 import ./talk_view
+import ./trial_view
 import ./village_view
 
 // On a larger terminal, the game sits in the middle.
@@ -60,7 +62,11 @@ fn current_screen(edit app: App) {
     :topics(person) => talk_view.topics(edit app, person)
     :exchange(person, said) => talk_view.exchange(edit app, person, said)
     :notebook => notebook_view.show(edit app)
+    :summons => summons_view.show(edit app)
     :night => pages.night(edit app)
+    :trial(_) => if edit app.screen is :trial(trial) {
+      trial_view.show(edit trial, app.inquiry.notebook)
+    }
   }
 }
 

@@ -1,0 +1,101 @@
+// The courtroom: each witness in turn, the judge's reasoning, and the verdict.
+import extra/term_ui as ui
+import extra/tui { Run, Style }
+import ./court { Verdict }
+import ./look
+import ./notebook { Notebook }
+import ./outline
+import ./people { Person }
+import ./trial { Trial }
+
+pub fn show(edit trial: Trial, notebook: Notebook) {
+  match trial.scene() {
+    :testimony(person) => testimony(trial, notebook, person)
+    :matter(accusation) => deliberation(trial, accusation, none)
+    :ruling(accusation, id) => deliberation(trial, accusation, id)
+    :verdict => verdict(trial)
+  }
+
+  if trial.scene() is not :verdict and (look.is_going_on("go on") or ui.is_pressed(:right)) {
+    trial.go_on()
+  }
+
+  if ui.is_pressed(:left, help: "go back") { trial.go_back() }
+}
+
+fn testimony(trial: Trial, notebook: Notebook, person: Person) {
+  side = if person.is_monk { "the abbey" } else { "the pig" }
+  look.page("{person.full_name()} is sworn, for {side}", () => {
+    said = court.said_by(trial.statements, person)
+    if said.is_empty() {
+      ui.text("{person.called} has nothing to add, and adds it in Latin.")
+    }
+
+    for id in said {
+      ui.column(() => {
+        ui.styled_text(
+          runs: [
+            Run { text: "{outline.bearing(trial.statements, id)}: ", style: look.faint },
+            Run {
+              text: if notebook.heard.has(id) { "" } else { "(news to you!)" },
+              style: look.gold,
+            },
+          ],
+          wraps: false,
+        )
+        outline.quotation(trial.statements[id])
+      })
+    }
+  })
+}
+
+// `current` is the statement being ruled on, and none as the judge takes up the matter.
+fn deliberation(trial: Trial, accusation: Size, current: Size?) {
+  subject = trial.statements[accusation].script.subject
+  look.page("The judge considers {subject}", () => {
+    ui.column(() => {
+      for id in trial.quarrel(accusation) {
+        pointer = Run { text: if current == some(id) { "► " } else { "  " }, style: look.gold }
+        mark = if trial.finding_so_far(id) is some(found) {
+          outline.mark(found)
+        } else {
+          outline.no_mark
+        }
+
+        ui.styled_text([pointer, mark] + outline.row(trial.statements[id]), wraps: false)
+      }
+    })
+
+    ui.separator()
+    ui.text(
+      if current is some(id) {
+        "“{trial.speech(id)}”"
+      } else {
+        "“I come to {subject}. Whatever answers a person who has not testified, I set aside. "
+          + "This is what remains.”"
+      }
+    )
+  })
+}
+
+// The heading, the pig's eyes and the last words.
+table ending(verdict: Verdict) -> (Str, Str, Str) {
+  :guilty     => ("G U I L T Y", ";  ;", "“The pig is forfeit to the abbey kitchen.” Petronilla is led away. She stops at the door to eat your brief, and you can't say that it deserved better.")
+  :not_proven => ("N O T   P R O V E N", "o  O", "“No accusation stands, though I can't say that every one has fallen. The pig may go, and is not to do it again.” Petronilla is free, and people will always wonder.")
+  :innocent   => ("I N N O C E N T", "^  ^", "“Every accusation has fallen. The pig leaves this court without a stain on her character.” The bells are rung. Petronilla walks out into the sun, and turns thoughtfully toward the abbey.")
+}
+
+fn verdict(trial: Trial) {
+  (heading, eyes, story) = ending(trial.hearing.verdict)
+  look.page(heading, () => {
+    look.picture(look.pig_portrait.replace("o  o", eyes), look.pink)
+    ui.column(() => {
+      for id in trial.accusations() {
+        mark = outline.mark(trial.hearing.findings[id])
+        ui.styled_text([mark] + outline.row(trial.statements[id]), wraps: false)
+      }
+    })
+
+    ui.text(story)
+  })
+}
