@@ -11,6 +11,8 @@ pub type Exchange = question(topic: Size, Answer) | ale(told: List<Size>)
 
 pub type Screen =
   | title
+  | charges
+  | help
   | village
   | topics(Person)
   | exchange(Person, Exchange)
@@ -18,6 +20,7 @@ pub type Screen =
   | summons
   | night
   | trial(Trial)
+  | solution
 
 pub data App {
   inquiry: Inquiry,
@@ -33,6 +36,15 @@ pub data App {
 }
 
 pub fn App.new(number: CaseNumber) -> App { App { inquiry: Inquiry.new(cases.deal(number)) } }
+
+// Whether quitting would lose anything.
+pub fn App.is_mid_case(self) -> Bool {
+  match @screen {
+    :title | :charges | :solution => false
+    :trial(trial) => trial.scene() is not :verdict
+    else => true
+  }
+}
 
 // Goes back to the village, unless the day has ended, or all three have.
 pub fn App.go_outside(edit self) {
@@ -83,5 +95,13 @@ pub fn App.end_night(edit self) {
 pub fn App.begin_trial(edit self) {
   @screen = :trial(Trial.new(@inquiry.case.statements, @inquiry.summoned))
 }
+
+pub fn App.start_case(edit self, number: CaseNumber) {
+  self = App { ..App.new(number), screen: :charges }
+}
+
+pub fn App.retry(edit self) { @start_case(@inquiry.case.number) }
+
+pub fn App.next_case(edit self) { @start_case(@inquiry.case.number % cases.case_count + 1) }
 
 fn App.refuse(edit self, refusal: Refusal) { @refusal = refusal }

@@ -1,7 +1,11 @@
 // The screens that are only read.
 import extra/term_ui as ui
+import extra/tui { Run }
 import ./app { App }
+import ./daylight { Effort }
 import ./look
+import ./outline
+import ./trial { Trial }
 
 pub fn title(edit app: App) {
   look.page("C O U N S E L   F O R   T H E   P I G", () => {
@@ -19,7 +23,86 @@ pub fn title(edit app: App) {
     ui.label("Case {app.inquiry.case.number}", style: look.faint, align: :center)
   })
 
-  if look.is_going_on("take the case") { app.go_outside() }
+  if look.is_going_on("take the case") { app.screen = :charges }
+}
+
+pub fn charges(edit app: App) {
+  look.page("Case {app.inquiry.case.number}: the Abbey against Petronilla", () => {
+    for id in app.inquiry.notebook.outline() {
+      charge = app.inquiry.case.statements[id]
+      ui.column(() => {
+        ui.label("{charge.speaker.full_name()}, on {charge.script.subject}:", style: look.faint)
+        outline.quotation(charge)
+      })
+    }
+
+    ui.text(
+      "If even one accusation stands, she is dinner. Find villagers who can answer all three. "
+        + "The monks will testify too, and they have answers of their own ready."
+    )
+  })
+
+  if look.is_going_on("go into the village") { app.go_outside() }
+  if ui.is_pressed(:char('?'), help: "how to play") { app.screen = :help }
+}
+
+pub fn help(edit app: App) {
+  look.page("Advice to a young advocate", () => {
+    advice(
+      "Search.",
+      "Walk with the arrows, WASD or HJKL, at {Effort.step.minutes} minutes a step. Walk into someone to talk. "
+        + "People change their work at noon.",
+    )
+    advice(
+      "Ask.",
+      "Put one person's claim to another. They will answer it if they can, or may say who would. "
+        + "People you have a lead on are yellow on the map.",
+    )
+    advice(
+      "Beware.",
+      "A witness says all they know, which may undo another witness, or be a new accusation. "
+        + "Only ale brings it all out beforehand.",
+    )
+    advice(
+      "Reason.",
+      "The judge accepts a claim only when every challenge to it is defeated, and only an accepted "
+        + "claim defeats another. So discrediting a challenger restores a claim. One word against "
+        + "another proves nothing.",
+    )
+    advice(
+      "Summon.",
+      "Choose up to three people whom you have met. If no accusation is accepted, she goes free. "
+        + "Some three can always clear her.",
+    )
+  })
+
+  if look.is_going_on("go on") or ui.is_pressed(:escape) { app.go_outside() }
+}
+
+fn advice(heading: Str, text: Str) {
+  ui.styled_text([Run { text: "{heading} ", style: look.gold }, Run { text }])
+}
+
+pub fn solution(edit app: App) {
+  case = app.inquiry.case
+  best = Trial.new(case.statements, case.solution)
+  look.page("You might have called {case.solution.map(person => person.called).join(", ")}", () => {
+    ui.column(() => {
+      for accusation in best.accusations() {
+        for id in best.quarrel(accusation) {
+          mark = outline.mark(best.hearing.findings[id])
+          ui.styled_text([mark] + outline.row(case.statements[id]), wraps: false)
+        }
+      }
+    })
+  })
+
+  offer_another_game(edit app)
+}
+
+pub fn offer_another_game(edit app: App) {
+  if ui.is_pressed(:char('r'), help: "retry") { app.retry() }
+  if ui.is_pressed(:char('n'), help: "next case") { app.next_case() }
 }
 
 table night_story(day: Int) -> Str {

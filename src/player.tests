@@ -20,7 +20,7 @@ pub fn Player.press(edit self, keys: Str) -> Text {
 }
 
 // Goes from the title page to the first morning.
-pub fn Player.begin(edit self) { _ = @press("\r") }
+pub fn Player.begin(edit self) { _ = @press("\r\r") }
 
 table key_for(direction: Direction) -> Str {
   :north => "w"

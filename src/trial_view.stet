@@ -1,14 +1,23 @@
 // The courtroom: each witness in turn, the judge's reasoning, and the verdict.
 import extra/term_ui as ui
 import extra/tui { Run, Style }
+import ./app { App }
 import ./court { Verdict }
 import ./look
 import ./notebook { Notebook }
 import ./outline
+import ./pages
 import ./people { Person }
 import ./trial { Trial }
 
-pub fn show(edit trial: Trial, notebook: Notebook) {
+pub fn show(edit app: App) {
+  if edit app.screen is :trial(trial) { scene(edit trial, app.inquiry.notebook) }
+  if app.is_mid_case() { return }
+  if ui.is_pressed(:char('v'), help: "view a solution") { app.screen = :solution }
+  pages.offer_another_game(edit app)
+}
+
+fn scene(edit trial: Trial, notebook: Notebook) {
   match trial.scene() {
     :testimony(person) => testimony(trial, notebook, person)
     :matter(accusation) => deliberation(trial, accusation, none)

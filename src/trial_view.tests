@@ -44,3 +44,17 @@ test "after the third night, there's no way back to the village" {
   expect player.press("n").contains("Notebook")
   expect player.press("\x1b").contains("The morning of the trial")
 }
+
+test "after the verdict, a solution can be seen and the case tried again" {
+  var player = in_court([:cuthbert])
+  expect not player.press("vrn").contains("You might have called")
+  screen = player.press(" ".repeat(50) + "v")
+  expect screen.contains("You might have called") and screen.contains("✗ Brother Odo")
+  expect player.press("r").contains("Case 1:") and player.app.inquiry.met.is_empty()
+}
+
+test "the case after the last is the first" {
+  var player = Player(cases.case_count)
+  player.begin()
+  expect player.press("ct" + " ".repeat(50) + "n").contains("Case 1:")
+}

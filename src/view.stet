@@ -39,7 +39,7 @@ pub fn show(edit app: App) {
     ui.column(height: :fill, padding: margins, () => {
       current_screen(edit app)
       if ui.is_pressed(:char('q'), help: "quit") {
-        if app.screen is :title { ui.quit() } else { app.is_confirming_quit = true }
+        if app.is_mid_case() { app.is_confirming_quit = true } else { ui.quit() }
       }
 
       ui.column(padding: (1, 0), () => {
@@ -58,15 +58,16 @@ pub fn show(edit app: App) {
 fn current_screen(edit app: App) {
   match app.screen {
     :title => pages.title(edit app)
+    :charges => pages.charges(edit app)
+    :help => pages.help(edit app)
     :village => village_view.show(edit app)
     :topics(person) => talk_view.topics(edit app, person)
     :exchange(person, said) => talk_view.exchange(edit app, person, said)
     :notebook => notebook_view.show(edit app)
     :summons => summons_view.show(edit app)
     :night => pages.night(edit app)
-    :trial(_) => if edit app.screen is :trial(trial) {
-      trial_view.show(edit trial, app.inquiry.notebook)
-    }
+    :trial(_) => trial_view.show(edit app)
+    :solution => pages.solution(edit app)
   }
 }
 

@@ -2,7 +2,7 @@ import ./player { Player }
 
 fn outside(size: (Int, Int) = (80, 24)) -> Player {
   var player = Player(1, size)
-  _ = player.press("\r")
+  player.begin()
   player
 }
 
