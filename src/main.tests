@@ -47,3 +47,9 @@ test "a case that doesn't exist is refused" {
   Env.arguments = ["--case", each("0", "1000", "pig")]
   expect main() == 2
 }
+
+test "a key that follows Esc at once isn't lost" {
+  run_as_written()
+  Stdin.after(1s, "\r\rn\x1bqy")
+  expect main() == 0
+}
