@@ -4,6 +4,7 @@ import extra/tui { Run, Style }
 import ./inquiry { Inquiry }
 import ./judge { Finding }
 import ./look
+import ./notebook { Notebook }
 import ./statements { Statement }
 
 pub fn side_style(statement: Statement) -> Style {
@@ -58,8 +59,21 @@ pub fn quotation(statement: Statement) {
   ui.text("“{statement.script.words}”", style: side_style(statement))
 }
 
+// There are no gaps between these, so that the most that anyone knows fits on one screen.
+pub fn quotations(statements: [Statement], ids: [Size], notebook: Notebook) {
+  ui.column(() => {
+    for id in ids {
+      ui.styled_text([
+        Run { text: "{bearing(statements, id)}: ", style: look.faint },
+        Run { text: if notebook.heard.has(id) { "" } else { "(news to you!)" }, style: look.gold },
+      ])
+      quotation(statements[id])
+    }
+  })
+}
+
 // Says what the statement is aimed at.
-pub fn bearing(statements: [Statement], id: Size) -> Text {
+fn bearing(statements: [Statement], id: Size) -> Text {
   script = statements[id].script
   target = script.answers else return "An accusation about {script.subject}"
   "About {script.subject}, against {statements[target].speaker.called}"

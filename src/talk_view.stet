@@ -43,9 +43,8 @@ pub fn exchange(edit app: App, person: Person, said: Exchange) {
   look.page(person.full_name(), () => match said {
     :question(topic, answer) => answer_page(app.inquiry, person, topic, answer)
     :ale(told) => {
-      ui.text("You stand {person.called} a jug of ale, and it all comes out.")
-      quotations(app.inquiry, told)
-      ui.text("That is everything {person.called} would say in court.")
+      ui.text("Over a jug of ale it all comes out, just as it would in court.")
+      outline.quotations(app.inquiry.case.statements, told, app.inquiry.notebook)
     }
   })
 
@@ -64,7 +63,10 @@ fn answer_page(inquiry: Inquiry, person: Person, topic: Size, answer: Answer) {
     }
   )
 
-  quotations(inquiry, answer.told)
+  if not answer.told.is_empty() {
+    outline.quotations(statements, answer.told, inquiry.notebook)
+  }
+
   whom = if asked.speaker == person { "me" } else { asked.speaker.called }
   for id in answer.leads {
     other = statements[id].speaker
@@ -82,15 +84,6 @@ table closing_words(is_there_more: Bool, is_disputed: Bool) -> Str {
   true  | _     => "“There was somebody contradicting $, but I forget who. Ask around.”"
   false | true  => "“Nobody else contradicts $ about that, or I'd have heard.”"
   false | false => "“Nobody contradicts $ about that, or I'd have heard.”"
-}
-
-fn quotations(inquiry: Inquiry, ids: [Size]) {
-  for id in ids {
-    ui.column(() => {
-      ui.label("{outline.bearing(inquiry.case.statements, id)}:", style: look.faint)
-      outline.quotation(inquiry.case.statements[id])
-    })
-  }
 }
 
 pub fn whereabouts(person: Person) -> Text {

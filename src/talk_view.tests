@@ -1,3 +1,6 @@
+import ./cases
+import ./court
+import ./people
 import ./player { Player }
 
 // In case 1, Joan and Cuthbert answer the first charge, and Cuthbert has an accusation of his own.
@@ -38,4 +41,19 @@ test "an answer that runs past dusk is still shown" {
   player.visit(:cuthbert)
   expect player.press("b").contains("it all comes out")
   expect player.press("\r").contains("Night falls")
+}
+
+test "five statements, one for each tale in a case, fit on one screen" {
+  for number in 1..=cases.case_count {
+    statements = cases.deal(number).statements
+    talker = people.villagers.first_where(person => court.said_by(statements, person).size == 5)
+      else continue
+    var player = Player(number)
+    player.begin()
+    player.visit(talker)
+    expect player.press("b").count("”") == 5
+    return
+  }
+
+  expect false
 }

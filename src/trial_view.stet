@@ -40,21 +40,7 @@ fn testimony(trial: Trial, notebook: Notebook, person: Person) {
       ui.text("{person.called} has nothing to add, and adds it in Latin.")
     }
 
-    for id in said {
-      ui.column(() => {
-        ui.styled_text(
-          runs: [
-            Run { text: "{outline.bearing(trial.statements, id)}: ", style: look.faint },
-            Run {
-              text: if notebook.heard.has(id) { "" } else { "(news to you!)" },
-              style: look.gold,
-            },
-          ],
-          wraps: false,
-        )
-        outline.quotation(trial.statements[id])
-      })
-    }
+    outline.quotations(trial.statements, said, notebook)
   })
 }
 
