@@ -1,6 +1,6 @@
 // Deals a case: draws drafts until one can be won and makes a good puzzle.
 import random
-import ./court
+import ./court { Hearing }
 import ./drafts
 import ./people { Person }
 import ./statements { Statement }
@@ -32,6 +32,7 @@ pub fn deal(number: CaseNumber) -> Case {
   var rng = random.new(number)
   loop {
     statements = drafts.draft(edit rng)
+    if people.villagers.any(person => court.said_by(statements, person).is_empty()) { continue }
     solution = find_solution(statements) else continue
     if is_good_puzzle(statements) { return Case { number, statements, solution } }
   }
@@ -50,14 +51,12 @@ fn find_solution(statements: [Statement]) -> List<Person>? {
 }
 
 fn is_good_puzzle(statements: [Statement]) -> Bool {
-  if people.villagers.any(person => court.said_by(statements, person).is_empty()) { return false }
-
   var winning = 0, tempting = 0
   for witnesses in witness_sets {
     hearing = court.hold_trial(statements, witnesses)
     if hearing.verdict is :guilty {
       if wins_if_discreet(statements, hearing.heard) { tempting += 1 }
-    } else if witnesses.size < max_witnesses {
+    } else if witnesses.size < max_witnesses or is_too_direct(statements, hearing) {
       return false
     } else {
       winning += 1
@@ -65,6 +64,12 @@ fn is_good_puzzle(statements: [Statement]) -> Bool {
   }
 
   winning <= max_winning_sets and tempting >= min_tempting_sets
+}
+
+// Whether she is cleared with no need to restore a claim that was undermined.
+fn is_too_direct(statements: [Statement], hearing: Hearing) -> Bool {
+  direct = hearing.heard.filter(id => statements[id].script.depth <= 2)
+  court.decide(statements, direct).verdict is :innocent
 }
 
 fn wins_if_discreet(statements: [Statement], heard: [Size]) -> Bool {

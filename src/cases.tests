@@ -8,6 +8,7 @@ test "every case can be dealt and won, and needs all three witnesses" {
     dealt = deal(number)
     expect court.hold_trial(dealt.statements, dealt.solution).verdict == :innocent
     expect Set.of(dealt.solution).size == 3
+    expect dealt.statements.any(each => each.script.depth == 3 and dealt.solution.has(each.speaker))
     for absent in dealt.solution {
       others = dealt.solution.filter(person => person != absent)
       expect court.hold_trial(dealt.statements, others).verdict == :guilty

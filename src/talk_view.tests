@@ -3,16 +3,16 @@ import ./court
 import ./people
 import ./player { Player }
 
-// In case 1, Joan and Cuthbert answer the first charge, and Cuthbert has an accusation of his own.
+// In case 9, Cuthbert and Maud answer the first charge, and Cuthbert has an accusation of his own.
 fn with_cuthbert() -> Player {
-  var player = Player(1)
+  var player = Player(9)
   player.begin()
   player.visit(:cuthbert)
   player
 }
 
 test "walking into someone starts a conversation about the charges" {
-  var player = Player(1)
+  var player = Player(9)
   player.begin()
   screen = player.press("a".repeat(6) + "sss" + "a".repeat(3) + "s" + "a".repeat(6) + "w")
   expect screen.contains("Cuthbert the smith is hitting something")
@@ -21,7 +21,7 @@ test "walking into someone starts a conversation about the charges" {
 
 test "an answer is quoted, and then joins the list" {
   var player = with_cuthbert()
-  reply = player.app.inquiry.case.statements[5].script
+  reply = player.app.inquiry.case.statements[1].script
   expect player.press("\r").contains(reply.words.first_bytes(40))
   expect player.press("\r").contains("Cuthbert: {reply.gist}")
   expect player.press("\r").contains("You have asked that already.")
@@ -35,7 +35,7 @@ test "ale brings out a witness's own accusation" {
 }
 
 test "an answer that runs past dusk is still shown" {
-  var player = Player(1)
+  var player = Player(9)
   player.begin()
   expect player.press("da".repeat(150)).contains("16:00")
   player.visit(:cuthbert)

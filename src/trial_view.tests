@@ -3,7 +3,7 @@ import ./player { Player }
 
 // Meets these people, summons them without asking them anything, and begins the trial.
 fn in_court(witnesses: [Person]) -> Player {
-  var player = Player(1)
+  var player = Player(9)
   player.begin()
   for person in witnesses {
     player.visit(person)
@@ -18,9 +18,9 @@ fn in_court(witnesses: [Person]) -> Player {
 test "with no witnesses, the judge convicts her" {
   var player = in_court([])
   expect player.press("").contains("Brother Odo the cellarer is sworn")
-  expect player.press("\r\r").contains("The judge considers the hedge")
+  expect player.press("\r\r").contains("The judge considers the cabbages")
   expect player.press("\r").contains("The accusation stands.")
-  expect player.press("\x1b[D").contains("I come to the hedge")
+  expect player.press("\x1b[D").contains("I come to the cabbages")
   expect player.press(" ".repeat(50)).contains("G U I L T Y")
 }
 
@@ -31,13 +31,13 @@ test "a witness says what you never asked about" {
 }
 
 test "the right witnesses clear her, in either order" {
-  solution = cases.deal(1).solution
+  solution = cases.deal(9).solution
   var player = in_court(each(solution, solution.reversed()))
   expect player.press(" ".repeat(50)).contains("I N N O C E N T")
 }
 
 test "after the third night, there's no way back to the village" {
-  var player = Player(1)
+  var player = Player(9)
   player.begin()
   for _ in 0..3 { _ = player.press("ad".repeat(180) + "\r") }
   expect player.press("\x1b").contains("The morning of the trial")
@@ -50,7 +50,7 @@ test "after the verdict, a solution can be seen and the case tried again" {
   expect not player.press("vrn").contains("You might have called")
   screen = player.press(" ".repeat(50) + "v")
   expect screen.contains("You might have called") and screen.contains("✗ Brother Odo")
-  expect player.press("r").contains("Case 1:") and player.app.inquiry.met.is_empty()
+  expect player.press("r").contains("Case 9:") and player.app.inquiry.met.is_empty()
 }
 
 test "the case after the last is the first" {
