@@ -77,6 +77,8 @@ pub fn Inquiry.greet(edit self, person: Person) {
 }
 
 pub fn Inquiry.ask(edit self, topic: Size) -> Answer {
+  claim if old @daylight.minute >= daylight.dusk { fails and identical(@notebook, old @notebook) }
+
   person = @company else fail Refusal.too_far
   if not @notebook.is_topic(@case.statements, person, topic) { fail Refusal.not_a_topic }
   if @notebook.has_asked(person, topic) { fail Refusal.asked_before }
@@ -86,6 +88,8 @@ pub fn Inquiry.ask(edit self, topic: Size) -> Answer {
 
 // Returns everything that the person knows.
 pub fn Inquiry.buy_ale(edit self) -> List<Size> {
+  claim if old @daylight.minute >= daylight.dusk { fails and identical(@notebook, old @notebook) }
+
   person = @company else fail Refusal.too_far
   if @notebook.drained.has(person) { fail Refusal.told_everything }
   if @pennies == 0 { fail Refusal.no_money }

@@ -1,4 +1,4 @@
-// counsel
+// counsel [CASE]
 //
 // Plays Counsel for the Pig on the terminal.
 import cli
@@ -15,7 +15,7 @@ data Options {
   case: cases.CaseNumber?,  // play this case, and not one that's picked at random
 }
 
-Options is cli.Cli { case as "--case NUMBER" }
+Options is cli.Cli { case as "CASE" }
 
 // How long the program has to finish after a signal such as SIGTERM.
 const time_to_stop = 5s

@@ -36,15 +36,15 @@ test "it says so if there's no terminal" {
   expect main() == 1 and Log.lines.any(line => line.contains("can't use the terminal"))
 }
 
-test "--case chooses the case" {
+test "a number chooses the case" {
   run_as_written()
-  Env.arguments = ["--case", "42"]
+  Env.arguments = ["42"]
   Stdin.after(1s, "q")
   expect main() == 0 and Stdout.out.contains("Case 42")
 }
 
 test "a case that doesn't exist is refused" {
-  Env.arguments = ["--case", each("0", "1000", "pig")]
+  Env.arguments = [each("0", "1000", "pig")]
   expect main() == 2
 }
 

@@ -76,6 +76,8 @@ pub fn Notebook.ask(edit self, statements: [Statement], person: Person, topic: S
 
 // Returns everything that this person knows, which is just what they would say in court.
 pub fn Notebook.hear_out(edit self, statements: [Statement], person: Person) -> List<Size> {
+  claim every id, statement in statements { result.has(id) == (statement.speaker == person) }
+
   told = court.said_by(statements, person)
   for id in told { @take_down(statements, id) }
   @drained.add(person)

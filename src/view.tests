@@ -1,3 +1,5 @@
+import ./cases { CaseNumber }
+import ./people { Person }
 import ./player { Player }
 
 test "the title page introduces the client" {
@@ -20,4 +22,37 @@ test "the charges are read before the first day, and all of the advice fits the 
   expect screen.contains("on the cabbages:") and screen.contains("on the marrow:")
   expect player.press("?").contains("always clear her.")
   expect player.press("\r").contains("Day 1 of 3, 6:00")
+}
+
+type Columns = Int where 1 <= it <= 120
+type Rows = Int where 1 <= it <= 40
+
+// A visit gets random keys past the long walks, and into the conversations.
+type Move = key(u8) | visit(Person) | pace | resize(Columns, Rows)
+
+test "no keys or sizes break the game's rules" (number: CaseNumber, moves: List<Move>) {
+  var player = Player(number)
+  player.begin()
+  for move in moves.first_items(40) {
+    before = player.app.inquiry
+    match move {
+      :key(choice) => {
+        events = player.session.active_events()
+        player.session.send_event(events[choice % events.size])
+      }
+      :visit(person) => if not player.app.is_confirming_quit { player.visit(person) }
+      :pace => if player.app.screen is :village { _ = player.press("ad".repeat(60)) }
+      :resize(columns, rows) => player.session.resize((columns, rows))
+    }
+
+    _ = player.press("")
+    if player.session.has_quit() or player.app.screen is :charges { return }
+
+    after = player.app.inquiry
+    expect (after.daylight.day, after.daylight.minute)
+      >= (before.daylight.day, before.daylight.minute)
+    expect after.spot.is_open() and after.notebook.heard.has_all(before.notebook.heard)
+    expect after.notebook.noted.has(player.app.topic)
+    if after.notebook.heard != before.notebook.heard { expect after.daylight != before.daylight }
+  }
 }

@@ -1,11 +1,24 @@
-// Types into the built program, PROGRAM, on a terminal of its own, and checks what it draws.
-//
-// Keep this to starting, a key or two and quitting. Test whole screens with a ui.Session.
+// Wins a case in the built program, PROGRAM, on a terminal of its own.
 import exec
 import net
 import settings
 import tasks
 import extra/tui
+
+// The keys to type, and what the screen should then show.
+const playthrough: List<(Text, Text)> = [
+  ("", "Petronilla"),
+  ("\r\r", "Day 1 of 3, 6:00"),
+  ("a".repeat(6) + "sss" + "a".repeat(3) + "s" + "a".repeat(6) + "w", "Choose a claim"),
+  ("\r", "About the cabbages"),
+  ("\x1b", "enter talk"),
+  ("a".repeat(5) + "w".repeat(7) + "a".repeat(4), "all that Agnes knows"),
+  ("\x1b", "enter talk"),
+  ("ss" + "d".repeat(59) + "w".repeat(4), "all that Ralph knows"),
+  ("\x1b", "enter talk"),
+  ("c\rj\rjjjjjj\r", "Summoned: Agnes, Cuthbert, Ralph"),
+  ("t" + " ".repeat(50), "I N N O C E N T"),
+]
 
 // Plays the program's output on `screen`, which is a terminal emulator, until that shows `text`.
 fn wait_for(terminal: net.Conn, edit screen: tui.Pane, text: Str) {
@@ -25,11 +38,14 @@ fn main() {
     input_permit: exec.any_input(),
   }
 
-  // To pass arguments, write "{program} ARG" in place of `program`.
-  :started(child) = exec.start(program, options) else panic("it didn't start")
+  :started(child) = exec.start("{program} 9", options) else panic("it didn't start")
   terminal = Exec.stream(child, :input) else panic("it has no terminal")
   var screen = tui.Pane.new(80, 24, 0)
-  wait_for(terminal, edit screen, "Petronilla")
+  for (keys, expected) in playthrough {
+    terminal.add(keys.bytes)
+    wait_for(terminal, edit screen, expected)
+  }
+
   terminal.add("q".bytes)
 
   // Read to the end, since it can't end while the terminal's buffer is full.
