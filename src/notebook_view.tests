@@ -11,9 +11,10 @@ fn after_asking_cuthbert() -> Player {
 
 test "summoning a witness changes the marks" {
   var player = after_asking_cuthbert()
-  expect player.press("n").contains("✓ Brother Bede: she was seen eating")
+  expect player.press("n").contains("✓ Brother Bede: the pig was seen eating")
   screen = player.press("j\r")
-  expect screen.contains("✗ Brother Bede: she was seen eating") and screen.contains("✓ └ Cuthbert")
+  expect screen.contains("✗ Brother Bede: the pig was seen eating")
+    and screen.contains("✓ └ Cuthbert")
   expect screen.contains("Summoned: Cuthbert") and screen.contains("she would be convicted")
   expect player.press("\r").contains("Summoned: nobody")
 }

@@ -15,6 +15,13 @@ test "a tale is an outline under one accusation, which has three answers" {
   }
 }
 
+// "Agnes says that she slept in the porch" would be about Agnes.
+test "no gist begins with a pronoun" {
+  for line in all.flat_map(tale => tale.lines) {
+    expect not line.gist.starts_with("she ") and not line.gist.starts_with("her ")
+  }
+}
+
 test "every line is different, and short enough for the screen" {
   lines = all.flat_map(tale => tale.lines)
   expect Set.of(lines.map(line => line.gist)).size == lines.size

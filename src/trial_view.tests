@@ -27,7 +27,7 @@ test "with no witnesses, the judge convicts her" {
 test "a witness says what you never asked about" {
   var player = in_court([:cuthbert])
   expect player.press("\r\r").contains("An accusation about the pears: (news to you!)")
-  expect player.press(" ".repeat(50)).contains("✓ Cuthbert: she shook down the abbot's pears")
+  expect player.press(" ".repeat(50)).contains("✓ Cuthbert: the pig shook down the abbot's pears")
 }
 
 test "the right witnesses clear her, in either order" {
