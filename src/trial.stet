@@ -70,6 +70,16 @@ pub fn Trial.finding_so_far(self, id: Size) -> Finding? {
   if is_ruled { @hearing.findings[id] } else { none }
 }
 
+pub fn Trial.opening(self, accusation: Size) -> Text {
+  subject = @statements[accusation].script.subject
+  relevant = @quarrel(accusation)
+  stray =
+    @hearing.heard.filter(id => @statements[id].script.subject == subject and not relevant.has(id))
+  if stray.is_empty() { return "I come to {subject}. This is what I have heard." }
+  "I come to {subject}. I set aside some remarks by {@names(stray)}, which lead back to "
+    + "someone who has not testified. This is what remains."
+}
+
 pub fn Trial.speech(self, id: Size) -> Text {
   statement = @statements[id]
   finding = @hearing.findings[id]
@@ -113,5 +123,5 @@ fn Trial.challengers(self, id: Size) -> List<Size> {
 }
 
 fn Trial.names(self, ids: [Size]) -> Text {
-  ids.map(id => @statements[id].speaker.called).join(" and ")
+  Set.of(ids.map(id => @statements[id].speaker)).keys().map(person => person.called).join(" and ")
 }

@@ -35,6 +35,10 @@ test "the judge names a circle, and then what hangs on it" {
 }
 
 test "the judge passes over replies to someone who didn't testify" {
+  expect Trial(sample, [:maud])
+    .opening(0)
+    .contains("I set aside some remarks by Brother Bede and Maud")
+  expect not Trial(sample, [:agnes]).opening(0).contains("set aside")
   expect speeches([:maud])
     == ["Brother Odo says that she ate it. Nobody has challenged that. The accusation stands."]
 }

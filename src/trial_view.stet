@@ -62,14 +62,8 @@ fn deliberation(trial: Trial, accusation: Size, current: Size?) {
     })
 
     ui.separator()
-    ui.text(
-      if current is some(id) {
-        "“{trial.speech(id)}”"
-      } else {
-        "“I come to {subject}. Whatever answers a person who has not testified, I set aside. "
-          + "This is what remains.”"
-      }
-    )
+    speech = if current is some(id) { trial.speech(id) } else { trial.opening(accusation) }
+    ui.text("“{speech}”")
   })
 }
 
