@@ -8,6 +8,8 @@ import ./look
 import ./outline
 import ./talk_view
 
+const legend = "✓ accepted  ✗ defeated  ? unresolved  └ challenges  ↕ both ways"
+
 table forecast_text(verdict: Verdict) -> (Str, Style) {
   :guilty     => ("she would be convicted.", Style { color: :red, bold: true })
   :not_proven => ("she would go free, on a doubt.", look.gold)
@@ -17,10 +19,9 @@ table forecast_text(verdict: Verdict) -> (Str, Style) {
 pub fn show(edit app: App) {
   rehearsal = app.inquiry.rehearse()
   ui.column(height: :fill, padding: (1, 0), () => {
-    ui.row(() => {
+    ui.row(gap: 2, () => {
       ui.label("Notebook", style: look.gold)
-      ui.spacer()
-      ui.label("✓ accepted  ✗ defeated  ? unresolved  └ challenges  ↕ both ways", style: look.faint)
+      ui.label(legend, style: look.faint, align: :right, width: :fill)
     })
 
     ui.separator()
@@ -34,7 +35,8 @@ pub fn show(edit app: App) {
 
   speaker = app.inquiry.case.statements[app.topic].speaker
   verb = if app.inquiry.summoned.has(speaker) { "dismiss" } else { "summon" }
-  if look.is_going_on("{verb} {speaker.called}") { app.toggle_summons(speaker) }
+  help = if speaker.is_monk { "" } else { "{verb} {speaker.called}" }
+  if look.is_going_on(help) { app.toggle_summons(speaker) }
   if ui.is_pressed(:char('c'), help: "choose witnesses") { app.screen = :summons }
   if ui.is_pressed(:escape, help: "close") or ui.is_pressed(:char('n')) { app.go_outside() }
 }

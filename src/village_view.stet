@@ -59,8 +59,7 @@ pub fn clock(inquiry: Inquiry) {
   passed = min((light.minute - daylight.dawn) / 30, cells)
   ui.row(padding: (1, 0), () => {
     ui.label("Day {light.day} of {daylight.day_count}, {light.time_of_day()}", style: look.gold)
-    ui.label("   {inquiry.pennies.with_noun("penny", "pennies")}")
-    ui.spacer()
+    ui.label("   {inquiry.pennies.with_noun("penny", "pennies")}  ")
     ui.styled_text(
       runs: [
         Run { text: "dawn {"·".repeat(passed)}", style: look.faint },
@@ -68,6 +67,8 @@ pub fn clock(inquiry: Inquiry) {
         Run { text: "{"─".repeat(cells - passed)} dusk" },
       ],
       wraps: false,
+      align: :right,
+      width: :fill,
     )
   })
 }

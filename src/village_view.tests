@@ -23,6 +23,7 @@ test "the map scrolls on a small terminal" {
   var player = outside((40, 12))
   screen = player.press("w" + "d".repeat(40))
   expect screen.contains("@") and not screen.contains("pound")
+  expect screen.contains("Day 1 of 3, 7:22   4 pennies")
 }
 
 test "dusk ends the day, however long a key is held" {
