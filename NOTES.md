@@ -11,3 +11,14 @@
 5. The order of testimony never changes the verdict.
 6. Every case can be won, with witnesses whom I can reach and summon in time.
 7. I get three days and three witnesses, and no more.
+
+## Other rules
+- Two monks bring three charges. They always testify, can be questioned like anyone else, and can't be summoned.
+- Two more accusations are held by villagers, and count only if those villagers are summoned.
+- Every case needs all three witnesses, and no more than four sets of them free her. Clearing her always needs a claim to be restored.
+- A day runs from 6:00 to 18:00, and people change their place of work at noon. What's begun before dusk may be finished. Each morning begins at the pound.
+- Someone who is asked about a claim tells their own part in it, names the people they know of who dispute it, and says whether anyone else does. Nobody lies about that.
+- The same question can't be put to the same person twice. A refused question, the notebook and a summons take no time.
+- A person shows on the map when they're near, have been met, or have a lead pointing to them.
+- The trial may begin early. After the third night it's all that is left, though the witnesses can still be changed.
+- A case's number fixes the case, so a retry has the same statements, with an empty notebook.
