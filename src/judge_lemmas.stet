@@ -127,7 +127,6 @@ proof fn ruling_is_repeated(
     :unresolved => {}
     :defeated(_, by) => {
       ruling_is_repeated(statements, heard, findings, reordered, other_findings, by)
-      accepts_when_every_challenge_is_defeated(statements, reordered, other_findings, id)
     }
     :accepted(_) => {
       prove every other in 0..statements.size {
@@ -135,8 +134,6 @@ proof fn ruling_is_repeated(
       } by {
         ruling_is_repeated(statements, heard, findings, reordered, other_findings, other)
       }
-
-      accepts_when_every_challenge_is_defeated(statements, reordered, other_findings, id)
     }
   }
 }
