@@ -43,6 +43,12 @@ pub fn Player.visit(edit self, person: Person) {
   }
 }
 
+// From the list of claims, asks about this one. Returns the answer, with its lines unwrapped.
+pub fn Player.ask(edit self, topic: Size) -> Text {
+  row = @app.inquiry.notebook.outline().find(topic) else panic("a topic is in the notebook")
+  @press("\x1b[H" + "j".repeat(row) + "\r").words().list().join(" ")
+}
+
 // Opens the list of witnesses, and summons these.
 pub fn Player.summon(edit self, witnesses: [Person]) {
   _ = @press("c")

@@ -57,3 +57,74 @@ test "five statements, one for each tale in a case, fit on one screen" {
 
   expect false
 }
+
+fn Player.leave_for(edit self, person: Person) {
+  _ = @press("\x1b")
+  @visit(person)
+}
+
+fn Player.ask_about(edit self, gist: Str) -> Text {
+  topic = @app.inquiry.case.statements.find_where(each => each.script.gist.contains(gist))
+    else panic("nobody in this case says that")
+  @ask(topic)
+}
+
+fn after_ale_with_agnes(number: cases.CaseNumber) -> Player {
+  var player = Player(number)
+  player.begin()
+  player.visit(:agnes)
+  _ = player.press("b")
+  player
+}
+
+// In case 2, Agnes's claim about the loaf is a denial of Edith's, and has no reply of its own.
+test "someone whose claim is denied tells it when they're asked about the denial" {
+  var player = after_ale_with_agnes(2)
+  player.leave_for(:edith)
+  before = player.app.inquiry.daylight.minute
+  expect player.ask_about("the sleeve held only a loaf").contains(
+    "“I saw Brother Odo go into that sty with a bulging sleeve, and come out with a flat one.” "
+      + "“Nobody else contradicts Agnes about that, or I'd have heard.”"
+  )
+  expect player.app.inquiry.daylight.minute == before + 30
+  notebook = player.press("\x1bn")
+  expect notebook.contains("Edith: Brother Odo put the flowers there")
+  expect not notebook.contains("Edith has something to say")
+}
+
+test "nobody calls a denial undisputed" {
+  var player = Player(2)
+  player.begin()
+  player.visit(:edith)
+  _ = player.ask_about("bean flowers")
+  player.leave_for(:agnes)
+  _ = player.ask_about("Brother Odo put the flowers there")
+  _ = player.press("\r")
+  expect player.ask_about("the sleeve held only a loaf")
+    .contains("“Nobody else contradicts me about that, or I'd have heard.”")
+  player.leave_for(:cuthbert)
+  expect player.ask_about("the sleeve held only a loaf")
+    .contains("“Nobody else contradicts Agnes about that, or I'd have heard.”")
+}
+
+test "someone who gets an ordinary reply doesn't dispute it" {
+  var player = after_ale_with_agnes(42)
+  player.leave_for(:gilbert)
+  leads = player.app.inquiry.notebook.leads()
+  answer = player.ask_about("the boar came from Norwich")
+  expect answer.contains("“Nobody contradicts Agnes about that, or I'd have heard.”")
+  expect answer.count("“") == 1 and player.app.inquiry.notebook.leads() == leads
+  expect player.press("\r").contains("Gilbert has something to say")
+}
+
+test "a reply to a denial is hinted at while it isn't in the notebook" {
+  var player = Player(42)
+  player.begin()
+  player.visit(:cuthbert)
+  _ = player.ask_about("eating the cabbages")
+  player.leave_for(:joan)
+  _ = player.ask_about("the pig slept in the porch")
+  _ = player.press("\r")
+  expect player.ask_about("the porch was empty")
+    .contains("“There was somebody contradicting me, but I forget who. Ask around.”")
+}
