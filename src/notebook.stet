@@ -1,5 +1,6 @@
 // What the advocate has learned so far, and what people tell them when they're asked.
 import ./court
+import ./judge
 import ./people { Person }
 import ./statements { Statement }
 
@@ -23,6 +24,13 @@ pub data Answer {
   leads: List<Size> = [],
   // Whether there's another reply, whose speaker this person doesn't know.
   is_there_more: Bool = false,
+  // Whether anything in the case contradicts the topic.
+  is_disputed: Bool = false,
+}
+
+// Whether the judge would count this statement as a challenge to the topic, if everyone testified.
+spec fn contradicts(statements: [Statement], id: Size, topic: Size) -> Bool {
+  judge.is_challenge(statements, range_list(0, statements.size), id, topic)
 }
 
 // The charges are read out on the first morning.
@@ -53,7 +61,26 @@ pub fn Notebook.is_topic(self, statements: [Statement], person: Person, id: Size
 
 // People tell their own part in the topic, and pass on what gossip they have about the rest.
 pub fn Notebook.ask(edit self, statements: [Statement], person: Person, topic: Size) -> Answer {
-  var answer = Answer {}
+  // They tell the topic if it's theirs, and their own challenges to it, unless those were heard.
+  claim every id, statement in statements {
+    result.told.has(id)
+      == (statement.speaker == person
+        and (id == topic or contradicts(statements, id, topic))
+        and not (old @heard).has(id))
+  }
+
+  // Nothing of their own that challenges it is left out of the notebook.
+  claim every id, statement in statements {
+    if statement.speaker == person and contradicts(statements, id, topic) { @heard.has(id) }
+  }
+
+  // What they say about who contradicts it is never at odds with the judge.
+  claim every id in result.leads { contradicts(statements, id, topic) and @noted.has(id) }
+  claim result.is_disputed == any id in 0..statements.size { contradicts(statements, id, topic) }
+  claim result.is_there_more
+    == any id in 0..statements.size { contradicts(statements, id, topic) and not @noted.has(id) }
+
+  var answer = Answer { is_disputed: statements.any(other => other.script.answers == some(topic)) }
   for id, statement in statements {
     is_reply = statement.script.answers == some(topic)
     if statement.speaker == person and (is_reply or id == topic) {

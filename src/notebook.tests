@@ -24,7 +24,7 @@ test "only the monks' charges are known at first" {
 
 test "a person tells their own reply, and names the others that they know of" {
   var notebook = Notebook(sample)
-  expect notebook.ask(sample, :wat, 0) == Answer { told: [4], leads: [1] }
+  expect notebook.ask(sample, :wat, 0) == Answer { told: [4], leads: [1], is_disputed: true }
   expect notebook.heard == Set.of([0, 4]) and notebook.is_closed(0)
 }
 
@@ -36,15 +36,16 @@ test "nobody repeats what they've already told" {
 
 test "a person who has no gossip still lets on that there's more" {
   var notebook = Notebook(sample)
-  expect notebook.ask(sample, :ralph, 0) == Answer { is_there_more: true }
+  expect notebook.ask(sample, :ralph, 0) == Answer { is_there_more: true, is_disputed: true }
   expect not notebook.is_closed(0) and notebook.has_asked(:ralph, 0)
 }
 
 test "a lead is followed by asking its speaker" {
   var notebook = Notebook(sample)
-  expect notebook.ask(sample, :joan, 0) == Answer { leads: [1, 4] }
+  expect notebook.ask(sample, :joan, 0) == Answer { leads: [1, 4], is_disputed: true }
   expect notebook.is_topic(sample, :agnes, 1) and not notebook.is_topic(sample, :joan, 1)
-  expect notebook.ask(sample, :agnes, 1) == Answer { told: [1], is_there_more: true }
+  expect notebook.ask(sample, :agnes, 1)
+    == Answer { told: [1], is_there_more: true, is_disputed: true }
   expect notebook.is_topic(sample, :joan, 1)
 }
 

@@ -76,8 +76,7 @@ fn answer_page(inquiry: Inquiry, person: Person, topic: Size, answer: Answer) {
     )
   }
 
-  is_disputed = statements.any(other => other.script.answers == some(topic))
-  ui.text(closing_words(answer.is_there_more, is_disputed).replace("$", whom))
+  ui.text(closing_words(answer.is_there_more, answer.is_disputed).replace("$", whom))
 }
 
 table closing_words(is_there_more: Bool, is_disputed: Bool) -> Str {

@@ -69,17 +69,17 @@ fn Player.ask_about(edit self, gist: Str) -> Text {
   @ask(topic)
 }
 
-fn after_ale_with_agnes(number: cases.CaseNumber) -> Player {
+fn after_ale_with(person: Person, number: cases.CaseNumber) -> Player {
   var player = Player(number)
   player.begin()
-  player.visit(:agnes)
+  player.visit(person)
   _ = player.press("b")
   player
 }
 
 // In case 2, Agnes's claim about the loaf is a denial of Edith's, and has no reply of its own.
 test "someone whose claim is denied tells it when they're asked about the denial" {
-  var player = after_ale_with_agnes(2)
+  var player = after_ale_with(:agnes, 2)
   player.leave_for(:edith)
   before = player.app.inquiry.daylight.minute
   expect player.ask_about("the sleeve held only a loaf").contains(
@@ -108,7 +108,7 @@ test "nobody calls a denial undisputed" {
 }
 
 test "someone who gets an ordinary reply doesn't dispute it" {
-  var player = after_ale_with_agnes(42)
+  var player = after_ale_with(:agnes, 42)
   player.leave_for(:gilbert)
   leads = player.app.inquiry.notebook.leads()
   answer = player.ask_about("the boar came from Norwich")
@@ -127,4 +127,54 @@ test "a reply to a denial is hinted at while it isn't in the notebook" {
   _ = player.press("\r")
   expect player.ask_about("the porch was empty")
     .contains("“There was somebody contradicting me, but I forget who. Ask around.”")
+}
+
+// Asks about the topic, and compares the screen with a trial at which everyone testifies.
+fn Player.expect_true_answer(edit self, person: Person, topic: Size) {
+  statements = @app.inquiry.case.statements
+  testimony = court.hold_trial(statements, people.villagers).heard
+  challenges = testimony.filter(id => statements[id].challenges.has(topic))
+  before = @app.inquiry.notebook
+  answer = @ask(topic)
+  after = @app.inquiry.notebook
+
+  for id, statement in statements {
+    is_theirs = statement.speaker == person and (id == topic or challenges.has(id))
+    expect answer.contains(statement.script.words) == (is_theirs and not before.heard.has(id))
+    expect after.heard.has(id) == (is_theirs or before.heard.has(id))
+  }
+
+  for other in Person.all {
+    is_new_lead = challenges.any(id => {
+      statements[id].speaker == other and after.leads().has(id) and not before.noted.has(id)
+    })
+
+    expect answer.contains("{other.full_name()} disagrees") == is_new_lead
+  }
+
+  is_one_left = challenges.any(id => not after.noted.has(id))
+  expect answer.contains("There was somebody contradicting") == is_one_left
+  expect answer.contains("Nobody else contradicts")
+    == (not challenges.is_empty() and not is_one_left)
+  expect answer.contains("Nobody contradicts") == challenges.is_empty()
+}
+
+// Ale fills the notebook with claims whose challenges may be heard, only leads, or still unknown.
+test "people agree with the judge about who contradicts a claim" (
+  number: cases.CaseNumber,
+  drinker: Person,
+) {
+  set_time_limit(120s)
+  start = after_ale_with(drinker, number)
+  for person in Person.all {
+    var player = copy start
+    player.leave_for(person)
+    for topic in start.app.inquiry.notebook.outline() {
+      inquiry = player.app.inquiry
+      if inquiry.daylight.is_dark() { break }
+      if not inquiry.notebook.is_topic(inquiry.case.statements, person, topic) { continue }
+      player.expect_true_answer(person, topic)
+      _ = player.press("\r")
+    }
+  }
 }
