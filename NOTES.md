@@ -11,13 +11,17 @@
 5. The order of testimony never changes the verdict.
 6. Every case can be won, with witnesses whom I can reach and summon in time.
 7. I get three days and three witnesses, and no more.
+8. Nothing that a person tells me about who contradicts a claim is at odds with what the judge would count as a challenge.
+9. A person whom I ask about a claim keeps back nothing of their own that challenges it.
 
 ## Other rules
 - Two monks bring three charges. They always testify, can be questioned like anyone else, and can't be summoned.
 - Two more accusations are held by villagers, and count only if those villagers are summoned.
 - Every case needs all three witnesses, and no more than four sets of them free her. Clearing her always needs a claim to be restored.
 - A day runs from 6:00 to 18:00, and people change their place of work at noon. What's begun before dusk may be finished. Each morning begins at the pound.
-- Someone who is asked about a claim tells their own part in it, names the people they know of who dispute it, and says whether anyone else does. Nobody lies about that.
+- In conversation, a claim is contradicted by just those statements that the judge would count as challenges to it, if everyone testified. A denial and the statement that it denies challenge each other. An ordinary reply challenges one way only.
+- Someone who is asked about a claim tells the claim itself if it's theirs, and each of their own challenges to it, leaving out what I've heard. They name the people they know of whose challenges aren't in my notebook yet.
+- They end with "There was somebody contradicting" if a challenge is left that isn't in my notebook, "Nobody else contradicts" if every challenge is there as a statement or a lead, and "Nobody contradicts" if nothing in the case challenges the claim.
 - The same question can't be put to the same person twice. A refused question, the notebook and a summons take no time.
 - A person shows on the map when they're near, have been met, or have a lead pointing to them.
 - The trial may begin early. After the third night it's all that is left, though the witnesses can still be changed.

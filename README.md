@@ -36,10 +36,11 @@ But Cuthbert also saw her at the pear tree, and you won't know that until you bu
 - The pig is convicted exactly when an accusation is accepted, and found innocent exactly when every accusation that was heard is defeated.
 - The court hears every statement of the monks and the witnesses, and nobody else's. The order of the witnesses never changes the verdict.
 - Every case that is dealt has up to three villagers who clear her. That holds because it's checked on every deal, and a draft that fails is thrown away. That dealing ends is tested, for all 999 cases.
+- Someone who is asked about a claim keeps back nothing of their own that the judge would count as a challenge to it, if everyone testified. Each lead that they give is such a challenge. Their answer is right about whether there's any challenge, and about whether one is still missing from your notebook.
 - At most three people are summoned, and they are all villagers whom you have met.
 - The clock never passes the third day, and no question or jug of ale begins after dusk.
 
-The rest is only tested: that the screens pass your witnesses to the court and show what it found, what the judge says aloud, what people tell you, what walking costs, and that everyone can be reached in time. A scripted advocate who goes only by the notebook has to win at least 90 of the first 100 cases.
+The rest is only tested: that the screens pass your witnesses to the court and show what it found, what the judge says aloud, that a conversation's screens ask the right person and put the answer into the right words, which leads people know of, what walking costs, and that everyone can be reached in time. A scripted advocate who goes only by the notebook has to win at least 90 of the first 100 cases.
 
 ## The code
 

@@ -12,7 +12,7 @@ pub type Notebook {
   pub readonly noted: Set<Size> = Set(),
   // The people who have told everything.
   pub readonly drained: Set<Person> = Set(),
-  // The statements that are known to have no replies but the noted ones.
+  // The statements that are known to have no challenges but the noted ones.
   closed: Set<Size> = Set(),
   questions: Set<(Person, Size)> = Set(),
 }
@@ -20,9 +20,9 @@ pub type Notebook {
 pub data Answer {
   // The person's own statements that hadn't been heard before.
   told: List<Size> = [],
-  // New leads to other people's replies.
+  // New leads to other people's challenges.
   leads: List<Size> = [],
-  // Whether there's another reply, whose speaker this person doesn't know.
+  // Whether there's another challenge, whose speaker this person doesn't know.
   is_there_more: Bool = false,
   // Whether anything in the case contradicts the topic.
   is_disputed: Bool = false,
@@ -80,25 +80,35 @@ pub fn Notebook.ask(edit self, statements: [Statement], person: Person, topic: S
   claim result.is_there_more
     == any id in 0..statements.size { contradicts(statements, id, topic) and not @noted.has(id) }
 
-  var answer = Answer { is_disputed: statements.any(other => other.script.answers == some(topic)) }
-  for id, statement in statements {
-    is_reply = statement.script.answers == some(topic)
-    if statement.speaker == person and (is_reply or id == topic) {
-      if not @heard.has(id) { answer.told.push(id) }
-    } else if is_reply and not @noted.has(id) {
-      if statement.script.gossips.has(person) {
-        answer.leads.push(id)
-      } else {
-        answer.is_there_more = true
-      }
+  challenges = challenges_to(statements, topic)
+  told = court.said_by(statements, person)
+    .filter(id => (id == topic or challenges.has(id)) and not @heard.has(id))
+  for at, id in told {
+    invariant every other: Size {
+      @heard.has(other) == (told[..at].has(other) or (old @heard).has(other))
     }
+
+    @take_down(statements, id)
   }
 
-  for id in answer.told { @take_down(statements, id) }
-  @noted.extend(answer.leads)
+  leads = challenges.filter(id => not @noted.has(id) and statements[id].script.gossips.has(person))
+  @noted.extend(leads)
   @questions.add((person, topic))
-  if not answer.is_there_more { @closed.add(topic) }
-  answer
+  is_there_more = challenges.any(id => not @noted.has(id))
+  if not is_there_more { @closed.add(topic) }
+  Answer { told, leads, is_there_more, is_disputed: not challenges.is_empty() }
+}
+
+// These are its replies and, if it's a denial, the statement that it denies.
+fn challenges_to(statements: [Statement], topic: Size) -> List<Size> {
+  claim every id: Size { result.has(id) == contradicts(statements, id, topic) }
+
+  var ids = List<Size>()
+  for id, statement in statements {
+    if statement.challenges.has(topic) { ids.push(id) }
+  }
+
+  ids
 }
 
 // Returns everything that this person knows, which is just what they would say in court.
@@ -114,6 +124,10 @@ pub fn Notebook.hear_out(edit self, statements: [Statement], person: Person) -> 
 // Nobody gives a reply without saying whose quarrel it belongs to, so all that leads up to it is
 // noted.
 fn Notebook.take_down(edit self, statements: [Statement], id: Size) {
+  claim every other: Size {
+    @heard.has(other) == (other == id or (old @heard).has(other))
+  }
+
   @heard.add(id)
   var next: Size? = id
   while next is some(earlier) {
