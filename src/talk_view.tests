@@ -178,3 +178,20 @@ test "people agree with the judge about who contradicts a claim" (
     }
   }
 }
+
+test "someone stays at their morning's work until the conversation is over" {
+  var player = Player(42)
+  player.begin()
+  _ = player.press("da".repeat(60))
+  player.visit(:cuthbert)
+  expect player.press("").contains("Day 1 of 3, 10:34")
+  screen = player.press("b\r")
+  expect screen.contains("Day 1 of 3, 12:34")
+  expect screen.contains("Cuthbert the smith is hitting something until it is a hinge.")
+
+  field = village.post(:cuthbert, :afternoon)
+  map_row = player.press("\x1b").lines()[1 + field.spot.y]
+  expect field.place == "field" and map_row.char_list()[1 + field.spot.x] == 'C'
+  player.visit(:cuthbert)
+  expect player.press("").contains("Cuthbert the smith is straightening a plough that met a rock.")
+}
