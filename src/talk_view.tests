@@ -2,6 +2,7 @@ import ./cases
 import ./court
 import ./people
 import ./player { Player }
+import ./routes
 
 // In case 9, Cuthbert and Maud answer the first charge, and Cuthbert has an accusation of his own.
 fn with_cuthbert() -> Player {
@@ -194,4 +195,38 @@ test "someone stays at their morning's work until the conversation is over" {
   expect field.place == "field" and map_row.char_list()[1 + field.spot.x] == 'C'
   player.visit(:cuthbert)
   expect player.press("").contains("Cuthbert the smith is straightening a plough that met a rock.")
+}
+
+type MinutesToNoon = Int where 2 <= it <= 120
+type TalkMove = ask_next | buy_ale | leave_and_return
+
+// Each conversation begins late in the morning, and ends with ale so that it runs past noon.
+test "people are described at the work where they were found" (
+  person: Person,
+  time_left: MinutesToNoon,
+  moves: List<TalkMove>,
+) {
+  var player = Player(42)
+  player.begin()
+  route = routes.route(village.lodging, village.post(person, :morning).spot, :morning)
+    else panic("everyone can be reached")
+  spare_steps = (daylight.noon - time_left - daylight.dawn) / Effort.step.minutes - route.size
+  _ = player.press("da".repeat(spare_steps / 2))
+  player.visit(person)
+  var found_in = village.Shift.morning
+  for move in moves.first_items(12) + [:ask_next, :buy_ale] {
+    match move {
+      :ask_next => _ = player.press("j\r")
+      :buy_ale => _ = player.press("b")
+      :leave_and_return => {
+        player.leave_for(person)
+        found_in = player.app.inquiry.daylight.shift()
+      }
+    }
+
+    if player.app.screen is :exchange(_, _) { _ = player.press("\r") }
+    if player.app.screen is :night { return }
+    work = village.post(person, found_in).work
+    expect player.press("").contains("{person.full_name()} is {work}.")
+  }
 }
