@@ -19,6 +19,7 @@
 - Two more accusations are held by villagers, and count only if those villagers are summoned.
 - Every case needs all three witnesses, and no more than four sets of them free her. Clearing her always needs a claim to be restored.
 - A day runs from 6:00 to 18:00, and people change their place of work at noon. What's begun before dusk may be finished. Each morning begins at the pound.
+- Until I leave a conversation, the person is described at the work where I found them, even after noon. Once I leave, they're wherever the clock puts them.
 - In conversation, a claim is contradicted by just those statements that the judge would count as challenges to it, if everyone testified. A denial and the statement that it denies challenge each other. An ordinary reply challenges one way only.
 - Someone who is asked about a claim tells the claim itself if it's theirs, and each of their own challenges to it, leaving out what I've heard. They name the people they know of whose challenges aren't in my notebook yet.
 - They end with "There was somebody contradicting" if a challenge is left that isn't in my notebook, "Nobody else contradicts" if every challenge is there as a statement or a lead, and "Nobody contradicts" if nothing in the case challenges the claim.

@@ -40,7 +40,7 @@ But Cuthbert also saw her at the pear tree, and you won't know that until you bu
 - At most three people are summoned, and they are all villagers whom you have met.
 - The clock never passes the third day, and no question or jug of ale begins after dusk.
 
-The rest is only tested: that the screens pass your witnesses to the court and show what it found, what the judge says aloud, that a conversation's screens ask the right person and put the answer into the right words, which leads people know of, what walking costs, and that everyone can be reached in time. A scripted advocate who goes only by the notebook has to win at least 90 of the first 100 cases.
+The rest is only tested: that the screens pass your witnesses to the court and show what it found, what the judge says aloud, that a conversation's screens ask the right person and put the answer into the right words, which leads people know of, the work that they're described at, what walking costs, and that everyone can be reached in time. A scripted advocate who goes only by the notebook has to win at least 90 of the first 100 cases.
 
 ## The code
 

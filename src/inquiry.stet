@@ -20,6 +20,10 @@ pub type Refusal =
   | not_met
   | bench_is_full
 
+// Someone who is in conversation stays at the post where they were found for the rest of it, even
+// if noon calls them elsewhere.
+pub data Company { person: Person, post: village.Post }
+
 pub type Inquiry {
   pub readonly case: Case,
   pub readonly daylight: Daylight,
@@ -29,8 +33,7 @@ pub type Inquiry {
   pub readonly pennies: Size = purse,
   // In the order that they will testify.
   pub readonly summoned: List<Person> = [],
-  // Someone who is in conversation stays for the rest of it, even if noon calls them elsewhere.
-  company: Person? = none,
+  pub readonly company: Company? = none,
 }
   claim @summoned.size <= 3
   claim every person in @summoned { @met.has(person) and not person.is_monk }
@@ -70,16 +73,17 @@ pub fn Inquiry.sleep(edit self) -> Bool {
 }
 
 pub fn Inquiry.greet(edit self, person: Person) {
-  if not @spot.is_beside(@post_of(person).spot) { fail Refusal.too_far }
+  post = @post_of(person)
+  if not @spot.is_beside(post.spot) { fail Refusal.too_far }
   if @daylight.is_dark() { fail Refusal.too_dark }
   @met.add(person)
-  @company = person
+  @company = Company { person, post }
 }
 
 pub fn Inquiry.ask(edit self, topic: Size) -> Answer {
   claim if old @daylight.minute >= daylight.dusk { fails and identical(@notebook, old @notebook) }
 
-  person = @company else fail Refusal.too_far
+  person = @company?.person else fail Refusal.too_far
   if not @notebook.is_topic(@case.statements, person, topic) { fail Refusal.not_a_topic }
   if @notebook.has_asked(person, topic) { fail Refusal.asked_before }
   if not @daylight.spend(:question) { fail Refusal.too_dark }
@@ -90,7 +94,7 @@ pub fn Inquiry.ask(edit self, topic: Size) -> Answer {
 pub fn Inquiry.buy_ale(edit self) -> List<Size> {
   claim if old @daylight.minute >= daylight.dusk { fails and identical(@notebook, old @notebook) }
 
-  person = @company else fail Refusal.too_far
+  person = @company?.person else fail Refusal.too_far
   if @notebook.drained.has(person) { fail Refusal.told_everything }
   if @pennies == 0 { fail Refusal.no_money }
   if not @daylight.spend(:jug_of_ale) { fail Refusal.too_dark }

@@ -11,9 +11,10 @@ import ./village
 import ./village_view
 
 pub fn topics(edit app: App, person: Person) {
+  company = app.inquiry.company else panic("a conversation begins with a greeting")
   village_view.clock(app.inquiry)
   ui.column(height: :fill, gap: 1, padding: (1, 1), () => {
-    ui.text("{person.full_name()} is {app.inquiry.post_of(person).work}.")
+    ui.text("{person.full_name()} is {company.post.work}.")
     ids = app.inquiry.notebook.outline()
     app.topic = look.choose("topics", ids, app.topic, id => {
       outline.line(outline.notebook_row(app.inquiry, id), remark(app.inquiry, person, id))
