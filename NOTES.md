@@ -1,7 +1,7 @@
 # Notes
 
 ## Open questions
-- **Does an accusation still stand if its only live challenge is caught in a circle?** The spec says that a claim is accepted only when every challenge to it has been defeated, and a challenge in a circle hasn't been. So here it doesn't stand, and the pig goes free as "not proven". The other reading is that such a challenge counts for nothing and she is convicted. Every case can be won under both, since some set of witnesses defeats every accusation outright.
+None.
 
 ## Rules that must always hold
 1. The judge accepts a statement when, and only when, every challenge to it that was heard has been defeated. Only an accepted statement defeats another.
@@ -13,6 +13,7 @@
 7. I get three days and three witnesses, and no more.
 8. Nothing that a person tells me about who contradicts a claim is at odds with what the judge would count as a challenge.
 9. A person whom I ask about a claim keeps back nothing of their own that challenges it.
+10. An accusation whose only live challenge is caught in a circle isn't accepted, so it doesn't stand. If no other stands, the pig goes free as "not proven".
 
 ## Other rules
 - Two monks bring three charges. They always testify, can be questioned like anyone else, and can't be summoned.

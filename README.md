@@ -33,7 +33,7 @@ But Cuthbert also saw her at the pear tree, and you won't know that until you bu
 
 - The judge always finishes. He accepts a statement exactly when every challenge to it that was heard is defeated, and defeats one exactly when an accepted statement challenges it.
 - A circle of challenges stays unresolved, unless an accepted statement outside it challenges one of its members.
-- The pig is convicted exactly when an accusation is accepted, and found innocent exactly when every accusation that was heard is defeated.
+- The pig is convicted exactly when an accusation is accepted, and found innocent exactly when every accusation that was heard is defeated. Otherwise the verdict is "not proven".
 - The court hears every statement of the monks and the witnesses, and nobody else's. The order of the witnesses never changes the verdict.
 - Every case that is dealt has up to three villagers who clear her. That holds because it's checked on every deal, and a draft that fails is thrown away. That dealing ends is tested, for all 999 cases.
 - Someone who is asked about a claim keeps back nothing of their own that the judge would count as a challenge to it, if everyone testified. Each lead that they give is such a challenge. Their answer is right about whether there's any challenge, and about whether one is still missing from your notebook.
