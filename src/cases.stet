@@ -23,7 +23,7 @@ pub type Case {
   pub readonly solution: List<Person>,
 }
   // Every case has a winning set of witnesses.
-  claim @solution.size <= max_witnesses
+  claim @solution.size <= 3
   claim every person in @solution { not person.is_monk }
   claim court.hold_trial(@statements, @solution).verdict == :innocent
 

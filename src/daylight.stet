@@ -15,15 +15,30 @@ pub table Effort | minutes: Int {
 }
 
 pub type Daylight { pub readonly day: Int = 1, pub readonly minute: Int = dawn }
-  claim 1 <= @day <= day_count
+  // The claims write out the rules' numbers, so that a slip in a constant can't change them too.
+  claim 1 <= @day <= 3
+  // The longest thing that can be begun before 18:00 takes two hours.
+  claim 6 * 60 <= @minute < 20 * 60
+
+// Whether something that takes this long was begun before dusk, and the clock has moved by just
+// that.
+pub spec fn took(before: Daylight, after: Daylight, minutes: Int) -> Bool {
+  before.minute < 18 * 60 and after.day == before.day and after.minute == before.minute + minutes
+}
 
 pub fn Daylight.new() -> Daylight { Daylight {} }
 
-pub fn Daylight.is_dark(self) -> Bool { @minute >= dusk }
+pub fn Daylight.is_dark(self) -> Bool {
+  claim result == (@minute >= 18 * 60)
+
+  @minute >= dusk
+}
 
 pub fn Daylight.is_last_day(self) -> Bool { @day == day_count }
 
 pub fn Daylight.shift(self) -> Shift {
+  claim (result is :morning) == (@minute < 12 * 60)
+
   if @minute < noon { :morning } else { :afternoon }
 }
 
@@ -31,6 +46,7 @@ pub fn Daylight.shift(self) -> Shift {
 pub fn Daylight.spend(edit self, effort: Effort) -> Bool {
   claim result == (old @minute < dusk) and @day == old @day
   claim if result { @minute > old @minute } else { @minute == old @minute }
+  claim if result { took(old self, self, effort.minutes) }
 
   if @is_dark() { return false }
   @minute += effort.minutes
@@ -40,7 +56,7 @@ pub fn Daylight.spend(edit self, effort: Effort) -> Bool {
 // Returns false on the last day, since the next morning is the trial.
 pub fn Daylight.sleep(edit self) -> Bool {
   claim result == (old @day < 3)
-  claim if result { @day == old @day + 1 and @minute == dawn } else { self == old self }
+  claim if result { @day == old @day + 1 and @minute == 6 * 60 } else { self == old self }
 
   if @is_last_day() { return false }
   (@day, @minute) = (@day + 1, dawn)

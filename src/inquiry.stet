@@ -37,8 +37,26 @@ pub type Inquiry {
 }
   claim @summoned.size <= 3
   claim every person in @summoned { @met.has(person) and not person.is_monk }
+  // Nothing turns the clock back, or changes the case.
+  claim every method {
+    @case == old @case
+      and (@daylight.day > old @daylight.day
+        or (@daylight.day == old @daylight.day and @daylight.minute >= old @daylight.minute))
+  }
+
+  // The only ways to move are a step of two minutes onto open ground, and a night's sleep.
+  claim every method {
+    @spot == old @spot
+      or ((@spot.x - old @spot.x).abs() + (@spot.y - old @spot.y).abs() == 1
+        and @spot.is_open()
+        and daylight.took(old @daylight, @daylight, 2))
+      or (@spot == village.lodging and @daylight.day == old @daylight.day + 1)
+  }
 
 pub fn Inquiry.new(take case: Case) -> Inquiry {
+  claim result.case == old case and result.spot == village.lodging
+  claim result.daylight.day == 1 and result.daylight.minute == 6 * 60
+
   notebook = Notebook.new(case.statements)
   Inquiry { case, daylight: Daylight.new(), notebook }
 }
@@ -49,6 +67,19 @@ pub fn Inquiry.post_of(self, person: Person) -> village.Post {
 
 // Takes a step if the way is clear. If someone is in the way, it returns them.
 pub fn Inquiry.walk(edit self, direction: Direction) -> Person? {
+  spec goal = (old @spot).toward(direction)
+  spec shift = (old @daylight).shift()
+  claim if result is some(person) { village.post(person, shift).spot == goal }
+  claim if result is none {
+    every person: Person { village.post(person, shift).spot != goal }
+  }
+
+  claim if result is none and goal.is_open() and not (old @daylight).is_dark() {
+    @spot == goal
+  } else {
+    identical(self, old self)
+  }
+
   next = @spot.toward(direction)
   if village.worker_at(next, @daylight.shift()) is some(person) { return person }
   if next.is_open() and @daylight.spend(:step) { (@spot, @company) = (next, none) }
@@ -67,6 +98,15 @@ pub fn Inquiry.people_to_find(self) -> List<Person> {
 
 // Returns false if the three days are over.
 pub fn Inquiry.sleep(edit self) -> Bool {
+  claim result == (old @daylight.day < 3)
+  claim if result {
+    @daylight.day == old @daylight.day + 1
+      and @daylight.minute == 6 * 60
+      and @spot == village.lodging
+  } else {
+    identical(self, old self)
+  }
+
   if not @daylight.sleep() { return false }
   (@spot, @company) = (village.lodging, none)
   true
