@@ -35,8 +35,13 @@ pub type Inquiry {
   pub readonly summoned: List<Person> = [],
   pub readonly company: Company? = none,
 }
-  claim @summoned.size <= 3
+  claim @summoned.size <= 3 and @summoned.all_distinct(person => person)
   claim every person in @summoned { @met.has(person) and not person.is_monk }
+  // Whoever is in conversation has been met, and the advocate still stands where they were found.
+  claim if @company is some(company) {
+    @met.has(company.person) and is_within_reach(@spot, company.post.spot)
+  }
+
   // Nothing turns the clock back, or changes the case.
   claim every method {
     @case == old @case
@@ -53,9 +58,40 @@ pub type Inquiry {
       or (@spot == village.lodging and @daylight.day == old @daylight.day + 1)
   }
 
+  // Only the player's own choice changes who will testify.
+  claim every method except [summon, dismiss] { @summoned == old @summoned }
+
+  // Nobody is forgotten, and nobody is met or spoken to from a distance or after dusk.
+  claim every method {
+    every person: Person {
+      if (old @met).has(person) {
+        @met.has(person)
+      } else {
+        not @met.has(person) or can_greet(old self, person)
+      }
+    }
+  }
+
+  claim every method {
+    if @company is some(company) and @company != old @company {
+      can_greet(old self, company.person)
+    }
+  }
+
+// Whether it's before dusk, and this person is at work on one of the squares around the advocate.
+pub spec fn can_greet(inquiry: Inquiry, person: Person) -> Bool {
+  inquiry.daylight.minute < 18 * 60
+    and is_within_reach(inquiry.spot, village.post(person, inquiry.daylight.shift()).spot)
+}
+
+spec fn is_within_reach(here: Spot, there: Spot) -> Bool {
+  -1 <= here.x - there.x <= 1 and -1 <= here.y - there.y <= 1
+}
+
 pub fn Inquiry.new(take case: Case) -> Inquiry {
   claim result.case == old case and result.spot == village.lodging
   claim result.daylight.day == 1 and result.daylight.minute == 6 * 60
+  claim result.met.is_empty() and result.summoned.is_empty() and result.company is none
 
   notebook = Notebook.new(case.statements)
   Inquiry { case, daylight: Daylight.new(), notebook }
@@ -113,6 +149,14 @@ pub fn Inquiry.sleep(edit self) -> Bool {
 }
 
 pub fn Inquiry.greet(edit self, person: Person) {
+  claim succeeds == can_greet(old self, person)
+  claim if fails { identical(self, old self) }
+  claim if succeeds {
+    @met.has(person) and @company == some(Company { person, post: @post_of(person) })
+  }
+
+  claim @daylight == old @daylight
+
   post = @post_of(person)
   if not @spot.is_beside(post.spot) { fail Refusal.too_far }
   if @daylight.is_dark() { fail Refusal.too_dark }
@@ -148,6 +192,7 @@ pub fn Inquiry.summon(edit self, person: Person) {
 
   claim succeeds == (@met.has(person) and not person.is_monk and (old @summoned).size < 3)
   claim @summoned == if succeeds { old @summoned + [person] } else { old @summoned }
+  claim @daylight == old @daylight
 
   if person.is_monk { fail Refusal.monk }
   if not @met.has(person) { fail Refusal.not_met }
@@ -155,7 +200,12 @@ pub fn Inquiry.summon(edit self, person: Person) {
   @summoned.push(person)
 }
 
-pub fn Inquiry.dismiss(edit self, person: Person) { @summoned.retain(other => other != person) }
+pub fn Inquiry.dismiss(edit self, person: Person) {
+  claim @summoned == (old @summoned).filter(other => other != person)
+  claim @daylight == old @daylight
+
+  @summoned.retain(other => other != person)
+}
 
 // How the trial would go if the witnesses said only what's in the notebook.
 pub fn Inquiry.rehearse(self) -> Hearing {

@@ -39,6 +39,36 @@ test "a conversation needs someone to be there" {
   expect inquiry.buy_ale() fails :too_far
 }
 
+test "someone can be met from the squares around them, and from nowhere else" {
+  start = fresh()
+  for person in Person.all {
+    there = start.post_of(person).spot
+    for dx in -2..=2 {
+      for dy in -2..=2 {
+        var inquiry = copy start
+        inquiry.spot = Spot { x: there.x + dx, y: there.y + dy }
+        if dx.abs() < 2 and dy.abs() < 2 {
+          inquiry.greet(person)
+          expect inquiry.met == Set.of([person])
+        } else {
+          expect inquiry.greet(person) fails :too_far
+          expect inquiry.summon(person) fails _
+        }
+      }
+    }
+  }
+}
+
+test "nobody is met at the work that they left at noon, or after dusk" {
+  var inquiry = fresh()
+  inquiry.spot = inquiry.post_of(:wat).spot
+  for _ in 0..3 { _ = inquiry.daylight.spend(:jug_of_ale) }
+  expect inquiry.greet(:wat) fails :too_far
+  for _ in 0..3 { _ = inquiry.daylight.spend(:jug_of_ale) }
+  expect inquiry.call_on(:wat) fails :too_dark
+  expect inquiry.met.is_empty()
+}
+
 test "a question takes half an hour, and one that's refused takes nothing" {
   var inquiry = fresh()
   inquiry.call_on(:wat)
