@@ -61,6 +61,11 @@ pub type Inquiry {
   // Only the player's own choice changes who will testify.
   claim every method except [summon, dismiss] { @summoned == old @summoned }
 
+  // Nothing is learned or spent except by a question or a jug of ale.
+  claim every method except [ask, buy_ale] {
+    identical(@notebook, old @notebook) and @pennies == old @pennies
+  }
+
   // Nobody is forgotten, and nobody is met or spoken to from a distance or after dusk.
   claim every method {
     every person: Person {
@@ -152,7 +157,8 @@ pub fn Inquiry.greet(edit self, person: Person) {
   claim succeeds == can_greet(old self, person)
   claim if fails { identical(self, old self) }
   claim if succeeds {
-    @met.has(person) and @company == some(Company { person, post: @post_of(person) })
+    @met.has(person)
+      and @company == some(Company { person, post: village.post(person, @daylight.shift()) })
   }
 
   claim @daylight == old @daylight
@@ -164,8 +170,38 @@ pub fn Inquiry.greet(edit self, person: Person) {
   @company = Company { person, post }
 }
 
+// Before dusk, a person may be asked once about any claim that was heard, or any lead to them.
+pub spec fn can_ask(inquiry: Inquiry, topic: Size) -> Bool {
+  company = inquiry.company else return false
+  is_their_lead = inquiry.notebook.noted.has(topic)
+    and topic < inquiry.case.statements.size
+    and inquiry.case.statements[topic].speaker == company.person
+  inquiry.daylight.minute < 18 * 60
+    and (inquiry.notebook.heard.has(topic) or is_their_lead)
+    and not inquiry.notebook.has_asked(company.person, topic)
+}
+
 pub fn Inquiry.ask(edit self, topic: Size) -> Answer {
   claim if old @daylight.minute >= daylight.dusk { fails and identical(@notebook, old @notebook) }
+  claim succeeds == can_ask(old self, topic)
+  claim if fails { identical(self, old self) }
+
+  // The answer comes from the person who was greeted, and costs half an hour and no money.
+  claim if succeeds {
+    @company is some(company)
+      and notebook.is_true_answer(
+        @case.statements,
+        company.person,
+        topic,
+        old @notebook,
+        @notebook,
+        result,
+      )
+      and @notebook.has_asked(company.person, topic)
+      and daylight.took(old @daylight, @daylight, 30)
+  }
+
+  claim @company == old @company and @pennies == old @pennies
 
   person = @company?.person else fail Refusal.too_far
   if not @notebook.is_topic(@case.statements, person, topic) { fail Refusal.not_a_topic }
@@ -177,6 +213,26 @@ pub fn Inquiry.ask(edit self, topic: Size) -> Answer {
 // Returns everything that the person knows.
 pub fn Inquiry.buy_ale(edit self) -> List<Size> {
   claim if old @daylight.minute >= daylight.dusk { fails and identical(@notebook, old @notebook) }
+  claim succeeds
+    == (@company is some(company)
+      and not (old @notebook).drained.has(company.person)
+      and old @pennies > 0
+      and old @daylight.minute < 18 * 60)
+  claim if fails { identical(self, old self) }
+
+  // The person who was greeted tells all of their own statements, for a penny and two hours.
+  claim if succeeds {
+    @company is some(company)
+      and notebook.takes_down(@case.statements, company.person, result, old @notebook, @notebook)
+      and (every id, statement in @case.statements {
+        if statement.speaker == company.person { result.has(id) }
+      })
+      and @notebook.drained.has(company.person)
+      and @pennies == old @pennies - 1
+      and daylight.took(old @daylight, @daylight, 120)
+  }
+
+  claim @company == old @company
 
   person = @company?.person else fail Refusal.too_far
   if @notebook.drained.has(person) { fail Refusal.told_everything }

@@ -97,6 +97,8 @@ test "a conversation outlasts noon, but not dusk" {
   while inquiry.daylight.minute < daylight.dusk - 2 { _ = inquiry.daylight.spend(:step) }
   _ = inquiry.ask(0)
   expect inquiry.buy_ale() fails :too_dark
+  another_charge = inquiry.notebook.heard.keys()[1]
+  expect inquiry.ask(another_charge) fails :too_dark
   expect inquiry.pennies == purse
 }
 
