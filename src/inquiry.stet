@@ -4,6 +4,7 @@ import ./court { Hearing }
 import ./daylight { Daylight }
 import ./notebook { Answer, Notebook }
 import ./people { Person }
+import ./statements { Statement }
 import ./village { Direction, Spot }
 
 // A penny buys a jug of ale. With enough of them, there would be no need to ask anyone anything.
@@ -37,6 +38,19 @@ pub type Inquiry {
 }
   claim @summoned.size <= 3 and @summoned.all_distinct(person => person)
   claim every person in @summoned { @met.has(person) and not person.is_monk }
+  // There are four pennies, and one has gone for each person who was heard out.
+  claim @pennies + @notebook.drained.size == 4
+  // Apart from the charges, the notebook quotes only people who have been met.
+  claim every id in @notebook.heard {
+    id < @case.statements.size
+      and (@met.has(@case.statements[id].speaker) or is_charge(@case.statements[id]))
+  }
+
+  // "Has told you all" is true, so such a witness has no surprise for the court.
+  claim every id, statement in @case.statements {
+    if @notebook.drained.has(statement.speaker) { @notebook.heard.has(id) }
+  }
+
   // Whoever is in conversation has been met, and the advocate still stands where they were found.
   claim if @company is some(company) {
     @met.has(company.person) and is_within_reach(@spot, company.post.spot)
@@ -83,6 +97,10 @@ pub type Inquiry {
     }
   }
 
+spec fn is_charge(statement: Statement) -> Bool {
+  statement.is_accusation and statement.speaker.is_monk
+}
+
 // Whether it's before dusk, and this person is at work on one of the squares around the advocate.
 pub spec fn can_greet(inquiry: Inquiry, person: Person) -> Bool {
   inquiry.daylight.minute < 18 * 60
@@ -97,6 +115,7 @@ pub fn Inquiry.new(take case: Case) -> Inquiry {
   claim result.case == old case and result.spot == village.lodging
   claim result.daylight.day == 1 and result.daylight.minute == 6 * 60
   claim result.met.is_empty() and result.summoned.is_empty() and result.company is none
+  claim result.pennies == 4
 
   notebook = Notebook.new(case.statements)
   Inquiry { case, daylight: Daylight.new(), notebook }
