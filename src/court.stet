@@ -52,6 +52,31 @@ pub proof fn order_never_changes_the_verdict(
   )
 }
 
+// The verdict depends on nothing that the court hasn't heard.
+pub proof fn only_testimony_counts(
+  statements: [Statement],
+  hearing: Hearing,
+  others: [Statement],
+  other: Hearing,
+) {
+  require is_verdict_on(statements, hearing), is_verdict_on(others, other)
+  require judge.hear_the_same(statements, hearing.heard, others, other.heard)
+  require every id in hearing.heard {
+    id < statements.size and statements[id].is_accusation == others[id].is_accusation
+  }
+
+  claim hearing.verdict == other.verdict
+  claim every id in hearing.heard {
+    judge.is_same_outcome(hearing.findings[id], other.findings[id])
+  }
+
+  judge.only_what_is_heard_counts(
+    statements, hearing.heard, hearing.findings, others, other.heard, other.findings,
+  )
+  prove (hearing.verdict is :guilty) == (other.verdict is :guilty)
+  prove (hearing.verdict is :innocent) == (other.verdict is :innocent)
+}
+
 fn testimony(statements: [Statement], witnesses: [Person]) -> List<Size> {
   claim every id in result { id < statements.size }
   claim every id, statement in statements {

@@ -1,7 +1,10 @@
 // The advocate's three days in the village: where they are, and what they may do there.
+part inquiry_lemmas
+
 import ./cases { Case }
 import ./court { Hearing }
 import ./daylight { Daylight }
+import ./judge
 import ./notebook { Answer, Notebook }
 import ./people { Person }
 import ./statements { Statement }
@@ -282,8 +285,19 @@ pub fn Inquiry.dismiss(edit self, person: Person) {
   @summoned.retain(other => other != person)
 }
 
+spec fn will_testify(inquiry: Inquiry, id: Size) -> Bool {
+  statement = inquiry.case.statements.get(id) else return false
+  statement.speaker.is_monk or inquiry.summoned.has(statement.speaker)
+}
+
 // How the trial would go if the witnesses said only what's in the notebook.
 pub fn Inquiry.rehearse(self) -> Hearing {
+  claim every id: Size {
+    result.heard.has(id) == (@notebook.heard.has(id) and will_testify(self, id))
+  }
+
+  claim court.is_verdict_on(@case.statements, result)
+
   testimony = court.hold_trial(@case.statements, @summoned).heard
   court.decide(@case.statements, testimony.filter(id => @notebook.heard.has(id)))
 }

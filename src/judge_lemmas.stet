@@ -101,9 +101,51 @@ pub proof fn order_changes_no_finding(
 
   claim every id in 0..statements.size { is_same_outcome(findings[id], other_findings[id]) }
 
-  prove every id in 0..statements.size { is_same_outcome(findings[id], other_findings[id]) } by {
-    ruling_is_repeated(statements, heard, findings, reordered, other_findings, id)
-    ruling_is_repeated(statements, reordered, other_findings, heard, findings, id)
+  only_what_is_heard_counts(statements, heard, findings, statements, reordered, other_findings)
+}
+
+// Whether two hearings, perhaps of different cases, heard the same statements and the same
+// challenges between those. They may differ in all that wasn't heard, even in how much there is.
+pub spec fn hear_the_same(
+  statements: [Statement],
+  heard: [Size],
+  others: [Statement],
+  other_heard: [Size],
+) -> Bool {
+  (every id: Size {
+    (id < statements.size and heard.has(id)) == (id < others.size and other_heard.has(id))
+  })
+    and every id in heard {
+      every target in heard {
+        if target < statements.size {
+          is_challenge(statements, heard, id, target)
+            == is_challenge(others, other_heard, id, target)
+        }
+      }
+    }
+}
+
+pub proof fn only_what_is_heard_counts(
+  statements: [Statement],
+  heard: [Size],
+  findings: [Finding],
+  others: [Statement],
+  other_heard: [Size],
+  other_findings: [Finding],
+) {
+  require hear_the_same(statements, heard, others, other_heard)
+  require is_reasoned(statements, heard, findings)
+  require is_reasoned(others, other_heard, other_findings)
+
+  claim every id in heard {
+    if id < statements.size { is_same_outcome(findings[id], other_findings[id]) }
+  }
+
+  prove every id in heard {
+    if id < statements.size { is_same_outcome(findings[id], other_findings[id]) }
+  } by {
+    ruling_is_repeated(statements, heard, findings, others, other_heard, other_findings, id)
+    ruling_is_repeated(others, other_heard, other_findings, statements, heard, findings, id)
   }
 }
 
@@ -112,13 +154,14 @@ proof fn ruling_is_repeated(
   statements: [Statement],
   heard: [Size],
   findings: [Finding],
-  reordered: [Size],
+  others: [Statement],
+  other_heard: [Size],
   other_findings: [Finding],
   id: Size,
 ) {
-  require every each in 0..statements.size { heard.has(each) == reordered.has(each) }
+  require hear_the_same(statements, heard, others, other_heard)
   require is_well_founded(statements, heard, findings)
-  require is_reasoned(statements, reordered, other_findings), id < statements.size
+  require is_reasoned(others, other_heard, other_findings), id < statements.size, heard.has(id)
 
   claim findings[id] is :unresolved or is_same_outcome(findings[id], other_findings[id])
   decreases turn_of(findings[id])
@@ -126,13 +169,13 @@ proof fn ruling_is_repeated(
   match findings[id] {
     :unresolved => {}
     :defeated(_, by) => {
-      ruling_is_repeated(statements, heard, findings, reordered, other_findings, by)
+      ruling_is_repeated(statements, heard, findings, others, other_heard, other_findings, by)
     }
     :accepted(_) => {
-      prove every other in 0..statements.size {
-        if is_challenge(statements, heard, other, id) { other_findings[other] is :defeated(_, _) }
+      prove every other in 0..others.size {
+        if is_challenge(others, other_heard, other, id) { other_findings[other] is :defeated(_, _) }
       } by {
-        ruling_is_repeated(statements, heard, findings, reordered, other_findings, other)
+        ruling_is_repeated(statements, heard, findings, others, other_heard, other_findings, other)
       }
     }
   }
