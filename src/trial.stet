@@ -13,27 +13,68 @@ pub type Scene =
 
 pub type Trial {
   pub readonly statements: List<Statement>,
+  pub readonly witnesses: List<Person>,
   pub readonly hearing: Hearing,
   scenes: List<Scene>,
   at: Size = 0,
 }
-
-pub fn Trial.new(statements: [Statement], witnesses: [Person]) -> Trial {
-  hearing = court.hold_trial(statements, witnesses)
-  var trial = Trial { statements: copy statements, hearing, scenes: [] }
-  for person in people.monks + witnesses { trial.scenes.push(:testimony(person)) }
-  for accusation in trial.accusations() {
-    trial.scenes.push(:matter(accusation))
-    for id in trial.order_of_rulings(accusation) { trial.scenes.push(:ruling(accusation, id)) }
+  claim @hearing == court.hold_trial(@statements, @witnesses)
+  claim @at < @scenes.size and is_order_of_business(@scenes, @witnesses)
+  claim every method {
+    @statements == old @statements and @witnesses == old @witnesses and @scenes == old @scenes
   }
 
-  trial.scenes.push(:verdict)
+// The monks and then the witnesses are sworn, and nobody else is. The verdict comes once, at the
+// end.
+spec fn is_order_of_business(scenes: [Scene], witnesses: [Person]) -> Bool {
+  sworn = people.monks + witnesses
+  sworn.size < scenes.size and every at, scene in scenes {
+    if at < sworn.size {
+      scene == :testimony(sworn[at])
+    } else if at < scenes.size - 1 {
+      scene is :matter(_) | :ruling(_, _)
+    } else {
+      scene is :verdict
+    }
+  }
+}
+
+pub fn Trial.new(statements: [Statement], witnesses: [Person]) -> Trial {
+  claim result.statements == statements and result.witnesses == witnesses and result.at == 0
+
+  testimony = (people.monks + witnesses).map(person => Scene.testimony(person))
+  var trial = Trial {
+    statements: copy statements,
+    witnesses: copy witnesses,
+    hearing: court.hold_trial(statements, witnesses),
+    scenes: testimony + [:verdict],
+  }
+
+  trial.scenes = testimony + trial.deliberation() + [:verdict]
   trial
 }
 
-pub fn Trial.scene(self) -> Scene { @scenes[@at] }
+fn Trial.deliberation(self) -> List<Scene> {
+  claim every scene in result { scene is :matter(_) | :ruling(_, _) }
+
+  var scenes = List<Scene>()
+  for accusation in @accusations() {
+    scenes.push(:matter(accusation))
+    for id in @order_of_rulings(accusation) { scenes.push(:ruling(accusation, id)) }
+  }
+
+  scenes
+}
+
+pub fn Trial.scene(self) -> Scene {
+  claim if result is :testimony(person) { person.is_monk or @witnesses.has(person) }
+
+  @scenes[@at]
+}
 
 pub fn Trial.go_on(edit self) {
+  claim @at == min(old @at + 1, @scenes.size - 1)
+
   if @at + 1 < @scenes.size { @at += 1 }
 }
 
@@ -42,6 +83,10 @@ pub fn Trial.go_back(edit self) {
 }
 
 pub fn Trial.accusations(self) -> List<Size> {
+  claim every id, statement in @statements {
+    result.has(id) == (statement.is_accusation and @hearing.heard.has(id))
+  }
+
   @hearing.heard.filter(id => @statements[id].is_accusation).sorted()
 }
 
@@ -66,6 +111,8 @@ fn Trial.order_of_rulings(self, accusation: Size) -> List<Size> {
 
 // The finding on a statement, once the judge has come to it.
 pub fn Trial.finding_so_far(self, id: Size) -> Finding? {
+  claim if result is some(finding) { finding == @hearing.findings[id] }
+
   is_ruled = @scenes[..@at + 1].any(scene => scene is :ruling(_, ruled) and ruled == id)
   if is_ruled { @hearing.findings[id] } else { none }
 }
