@@ -22,18 +22,25 @@ pub type Screen =
   | trial(Trial)
   | solution
 
-pub data App {
-  inquiry: Inquiry,
-  screen: Screen = :title,
+// The screens that hold nothing, and that a key may open without any time passing.
+pub type Page = Screen where it is :charges | :help | :notebook | :summons | :solution
+
+pub type App {
+  pub readonly inquiry: Inquiry,
+  pub readonly screen: Screen = :title,
   // The statement that's selected in the outline.
-  topic: Size = 0,
+  pub topic: Size = 0,
   // The villager who is selected in the list of witnesses.
-  witness: Person = :agnes,
-  is_day_of_trial: Bool = false,
+  pub witness: Person = :agnes,
+  pub readonly is_day_of_trial: Bool = false,
   // Why the last key did nothing.
-  refusal: Refusal? = none,
-  is_confirming_quit: Bool = false,
+  pub refusal: Refusal? = none,
+  pub is_confirming_quit: Bool = false,
 }
+  // The trial on the screen is of this case, with just the witnesses who were summoned.
+  claim if @screen is :trial(trial) {
+    trial.statements == @inquiry.case.statements and trial.witnesses == @inquiry.summoned
+  }
 
 pub fn App.new(number: CaseNumber) -> App { App { inquiry: Inquiry.new(cases.deal(number)) } }
 
@@ -45,6 +52,8 @@ pub fn App.is_mid_case(self) -> Bool {
     else => true
   }
 }
+
+pub fn App.open(edit self, page: Page) { @screen = page }
 
 // Goes back to the village, unless the day has ended, or all three have.
 pub fn App.go_outside(edit self) {
@@ -83,6 +92,8 @@ pub fn App.resume_talk(edit self, person: Person) {
 }
 
 pub fn App.toggle_summons(edit self, person: Person) {
+  proved require @screen is :notebook | :summons
+
   if @inquiry.summoned.has(person) { return @inquiry.dismiss(person) }
   @inquiry.summon(person) catch refusal { @refuse(refusal) }
 }
@@ -93,7 +104,17 @@ pub fn App.end_night(edit self) {
 }
 
 pub fn App.begin_trial(edit self) {
+  claim @screen is :trial(_) and identical(@inquiry, old @inquiry)
+
   @screen = :trial(Trial.new(@inquiry.case.statements, @inquiry.summoned))
+}
+
+pub fn App.next_scene(edit self) {
+  if edit @screen is :trial(trial) { trial.go_on() }
+}
+
+pub fn App.previous_scene(edit self) {
+  if edit @screen is :trial(trial) { trial.go_back() }
 }
 
 pub fn App.start_case(edit self, number: CaseNumber) {

@@ -17,6 +17,8 @@ table forecast_text(verdict: Verdict) -> (Str, Style) {
 }
 
 pub fn show(edit app: App) {
+  proved require app.screen is :notebook
+
   rehearsal = app.inquiry.rehearse()
   ui.column(height: :fill, padding: (1, 0), () => {
     ui.row(gap: 2, () => {
@@ -37,7 +39,7 @@ pub fn show(edit app: App) {
   verb = if app.inquiry.summoned.has(speaker) { "dismiss" } else { "summon" }
   help = if speaker.is_monk { "" } else { "{verb} {speaker.called}" }
   if look.is_going_on(help) { app.toggle_summons(speaker) }
-  if ui.is_pressed(:char('c'), help: "choose witnesses") { app.screen = :summons }
+  if ui.is_pressed(:char('c'), help: "choose witnesses") { app.open(:summons) }
   if ui.is_pressed(:escape, help: "close") or ui.is_pressed(:char('n')) { app.go_outside() }
 }
 

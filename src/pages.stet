@@ -23,7 +23,7 @@ pub fn title(edit app: App) {
     ui.label("Case {app.inquiry.case.number}", style: look.faint, align: :center)
   })
 
-  if look.is_going_on("take the case") { app.screen = :charges }
+  if look.is_going_on("take the case") { app.open(:charges) }
 }
 
 pub fn charges(edit app: App) {
@@ -43,7 +43,7 @@ pub fn charges(edit app: App) {
   })
 
   if look.is_going_on("go into the village") { app.go_outside() }
-  if ui.is_pressed(:char('?'), help: "how to play") { app.screen = :help }
+  if ui.is_pressed(:char('?'), help: "how to play") { app.open(:help) }
 }
 
 pub fn help(edit app: App) {

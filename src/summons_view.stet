@@ -11,6 +11,8 @@ import ./people { Person }
 import ./talk_view
 
 pub fn show(edit app: App) {
+  proved require app.screen is :summons
+
   ui.column(height: :fill, padding: (1, 0), () => {
     heading = if app.is_day_of_trial { "The morning of the trial" } else { "Witnesses" }
     ui.label("{heading}: choose up to three", style: look.gold)
@@ -25,7 +27,7 @@ pub fn show(edit app: App) {
 
   verb = if app.inquiry.summoned.has(app.witness) { "dismiss" } else { "summon" }
   if look.is_going_on(verb) { app.toggle_summons(app.witness) }
-  if ui.is_pressed(:char('n'), help: "notebook") { app.screen = :notebook }
+  if ui.is_pressed(:char('n'), help: "notebook") { app.open(:notebook) }
   if ui.is_pressed(:char('t'), help: "begin the trial") { app.begin_trial() }
   if not app.is_day_of_trial
       and (ui.is_pressed(:escape, help: "close") or ui.is_pressed(:char('c'))) {

@@ -11,25 +11,28 @@ import ./people { Person }
 import ./trial { Trial }
 
 pub fn show(edit app: App) {
-  if edit app.screen is :trial(trial) { scene(edit trial, app.inquiry.notebook) }
+  // The verdict on the screen is the court's, on this case and the witnesses who were summoned.
+  claim before verdict(shown) {
+    shown.hearing == court.hold_trial((old app).inquiry.case.statements, (old app).inquiry.summoned)
+  }
+
+  claim before testimony(_, _, person) { person.is_monk or (old app).inquiry.summoned.has(person) }
+
+  if app.screen is :trial(trial) { scene(trial, app.inquiry.notebook) }
+  if app.is_mid_case() and (look.is_going_on("go on") or ui.is_pressed(:right)) { app.next_scene() }
+  if ui.is_pressed(:left, help: "go back") { app.previous_scene() }
   if app.is_mid_case() { return }
-  if ui.is_pressed(:char('v'), help: "view a solution") { app.screen = :solution }
+  if ui.is_pressed(:char('v'), help: "view a solution") { app.open(:solution) }
   pages.offer_another_game(edit app)
 }
 
-fn scene(edit trial: Trial, notebook: Notebook) {
+fn scene(trial: Trial, notebook: Notebook) {
   match trial.scene() {
     :testimony(person) => testimony(trial, notebook, person)
     :matter(accusation) => deliberation(trial, accusation, none)
     :ruling(accusation, id) => deliberation(trial, accusation, id)
     :verdict => verdict(trial)
   }
-
-  if trial.scene() is not :verdict and (look.is_going_on("go on") or ui.is_pressed(:right)) {
-    trial.go_on()
-  }
-
-  if ui.is_pressed(:left, help: "go back") { trial.go_back() }
 }
 
 fn testimony(trial: Trial, notebook: Notebook, person: Person) {
@@ -75,6 +78,14 @@ table ending(verdict: Verdict) -> (Str, Str, Str) {
 }
 
 fn verdict(trial: Trial) {
+  claim before look.page(title, _) {
+    title == match trial.hearing.verdict {
+      :guilty => "G U I L T Y"
+      :not_proven => "N O T   P R O V E N"
+      :innocent => "I N N O C E N T"
+    }
+  }
+
   (heading, eyes, story) = ending(trial.hearing.verdict)
   look.page(heading, () => {
     look.picture(look.pig_portrait.replace("o  o", eyes), look.pink)

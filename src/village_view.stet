@@ -47,9 +47,9 @@ pub fn show(edit app: App) {
   }
 
   if app.inquiry.neighbor() is some(person) and look.is_going_on("talk") { app.greet(person) }
-  if ui.is_pressed(:char('n'), help: "notebook") { app.screen = :notebook }
-  if ui.is_pressed(:char('c'), help: "choose witnesses") { app.screen = :summons }
-  if ui.is_pressed(:char('?'), help: "help") { app.screen = :help }
+  if ui.is_pressed(:char('n'), help: "notebook") { app.open(:notebook) }
+  if ui.is_pressed(:char('c'), help: "choose witnesses") { app.open(:summons) }
+  if ui.is_pressed(:char('?'), help: "help") { app.open(:help) }
 }
 
 // The day and the hour, and the sun's way across the sky at half an hour to a cell.
