@@ -42,6 +42,29 @@ pub type App {
     trial.statements == @inquiry.case.statements and trial.witnesses == @inquiry.summoned
   }
 
+  // The person who is named on a conversation's screens is the one who was greeted.
+  claim if @screen is :topics(person) | :exchange(person, _) { is_talking_to(@inquiry, person) }
+  // All that they're quoted as saying is their own, and is in the notebook.
+  claim if @screen is :exchange(person, said) {
+    told = match said {
+      :question(_, answer) => answer.told
+      :ale(all) => all
+    }
+
+    every id in told {
+      @inquiry.notebook.heard.has(id) and @inquiry.case.statements[id].speaker == person
+    }
+  }
+
+  // No day is cut short, and after the third night there's no way back to the village.
+  claim if @screen is :village { not @inquiry.daylight.is_dark() }
+  claim if @screen is :night { @inquiry.daylight.is_dark() }
+  claim if @is_day_of_trial { @inquiry.daylight.day == 3 and @inquiry.daylight.is_dark() }
+
+pub spec fn is_talking_to(inquiry: Inquiry, person: Person) -> Bool {
+  inquiry.company is some(company) and company.person == person
+}
+
 pub fn App.new(number: CaseNumber) -> App { App { inquiry: Inquiry.new(cases.deal(number)) } }
 
 // Whether quitting would lose anything.
@@ -55,19 +78,16 @@ pub fn App.is_mid_case(self) -> Bool {
 
 pub fn App.open(edit self, page: Page) { @screen = page }
 
-// Goes back to the village, unless the day has ended, or all three have.
-pub fn App.go_outside(edit self) {
-  @screen = if @is_day_of_trial {
-    :summons
-  } else if @inquiry.daylight.is_dark() {
-    :night
-  } else {
-    :village
-  }
+pub fn App.go_outside(edit self) { @screen = outside(@inquiry, @is_day_of_trial) }
+
+// This is the village, unless the day has ended, or all three have.
+fn outside(inquiry: Inquiry, is_day_of_trial: Bool) -> Screen {
+  if is_day_of_trial { :summons } else if inquiry.daylight.is_dark() { :night } else { :village }
 }
 
 pub fn App.walk(edit self, direction: Direction) {
-  if @inquiry.walk(direction) is some(person) { @greet(person) } else { @go_outside() }
+  if @inquiry.walk(direction) is some(person) { return @greet(person) }
+  @screen = outside(@inquiry, @is_day_of_trial)
 }
 
 pub fn App.greet(edit self, person: Person) {
@@ -78,16 +98,45 @@ pub fn App.greet(edit self, person: Person) {
 }
 
 pub fn App.ask(edit self, person: Person) {
+  proved require is_talking_to(@inquiry, person)
+
+  claim if inquiry.can_ask(old @inquiry, old @topic) {
+    @screen is :exchange(_, :question(topic, answer))
+      and topic == old @topic
+      and notebook.is_true_answer(
+        @inquiry.case.statements,
+        person,
+        topic,
+        old @inquiry.notebook,
+        @inquiry.notebook,
+        answer,
+      )
+  } else {
+    @refusal is not none and identical(@inquiry, old @inquiry)
+  }
+
   answer = @inquiry.ask(@topic) catch refusal { return @refuse(refusal) }
   @screen = :exchange(person, :question(@topic, answer))
 }
 
 pub fn App.buy_ale(edit self, person: Person) {
+  proved require is_talking_to(@inquiry, person)
+
+  claim if inquiry.can_buy_ale(old @inquiry) {
+    @screen is :exchange(_, :ale(told)) and every id, statement in @inquiry.case.statements {
+      told.has(id) == (statement.speaker == person)
+    }
+  } else {
+    @refusal is not none and identical(@inquiry, old @inquiry)
+  }
+
   told = @inquiry.buy_ale() catch refusal { return @refuse(refusal) }
   @screen = :exchange(person, :ale(told))
 }
 
 pub fn App.resume_talk(edit self, person: Person) {
+  proved require is_talking_to(@inquiry, person)
+
   @screen = if @inquiry.daylight.is_dark() { :night } else { :topics(person) }
 }
 
@@ -99,8 +148,10 @@ pub fn App.toggle_summons(edit self, person: Person) {
 }
 
 pub fn App.end_night(edit self) {
+  proved require @screen is :night
+
   @is_day_of_trial = not @inquiry.sleep()
-  @go_outside()
+  @screen = outside(@inquiry, @is_day_of_trial)
 }
 
 pub fn App.begin_trial(edit self) {

@@ -232,14 +232,17 @@ pub fn Inquiry.ask(edit self, topic: Size) -> Answer {
   @notebook.ask(@case.statements, person, topic)
 }
 
+pub spec fn can_buy_ale(inquiry: Inquiry) -> Bool {
+  inquiry.company is some(company)
+    and not inquiry.notebook.drained.has(company.person)
+    and inquiry.pennies > 0
+    and inquiry.daylight.minute < 18 * 60
+}
+
 // Returns everything that the person knows.
 pub fn Inquiry.buy_ale(edit self) -> List<Size> {
   claim if old @daylight.minute >= daylight.dusk { fails and identical(@notebook, old @notebook) }
-  claim succeeds
-    == (@company is some(company)
-      and not (old @notebook).drained.has(company.person)
-      and old @pennies > 0
-      and old @daylight.minute < 18 * 60)
+  claim succeeds == can_buy_ale(old self)
   claim if fails { identical(self, old self) }
 
   // The person who was greeted tells all of their own statements, for a penny and two hours.

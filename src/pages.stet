@@ -112,6 +112,8 @@ table night_story(day: Int) -> Str {
 }
 
 pub fn night(edit app: App) {
+  proved require app.screen is :night
+
   light = app.inquiry.daylight
   look.page("Night falls on day {light.day}", () => {
     look.picture("  *      .        ☾      .     *\n      .       *       .      .", look.faint)

@@ -11,6 +11,8 @@ import ./village
 import ./village_view
 
 pub fn topics(edit app: App, person: Person) {
+  proved require app.screen is :topics(named) and named == person
+
   company = app.inquiry.company else panic("a conversation begins with a greeting")
   village_view.clock(app.inquiry)
   ui.column(height: :fill, gap: 1, padding: (1, 1), () => {
@@ -40,6 +42,8 @@ fn remark(inquiry: Inquiry, person: Person, id: Size) -> Str {
 }
 
 pub fn exchange(edit app: App, person: Person, said: Exchange) {
+  proved require app.screen is :exchange(named, _) and named == person
+
   village_view.clock(app.inquiry)
   look.page(person.full_name(), () => match said {
     :question(topic, answer) => answer_page(app.inquiry, person, topic, answer)
