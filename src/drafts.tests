@@ -20,6 +20,17 @@ test "a reply challenges what it answers, and only a denial is challenged back" 
   }
 }
 
+// The outline is all that the notebook and the judge show, so any other challenge would go unseen.
+test "there's no challenge that the outline doesn't show" (seed: Int) {
+  drafted = drafted_from(seed)
+  for id, statement in drafted {
+    for target in statement.challenges {
+      other = drafted[target].script
+      expect statement.script.answers == target or (other.answers == id and other.is_denial)
+    }
+  }
+}
+
 test "nobody argues with themselves, and no monk helps the pig" (seed: Int) {
   drafted = drafted_from(seed)
   for statement in drafted {
