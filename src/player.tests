@@ -43,13 +43,29 @@ pub fn Player.visit(edit self, person: Person) {
   }
 }
 
+// The same, but with no keys and nothing drawn on the way, which is many times quicker.
+pub fn Player.hurry_to(edit self, person: Person) {
+  while @app.screen is :village {
+    shift = @app.inquiry.daylight.shift()
+    steps = routes.route(@app.inquiry.spot, @app.inquiry.post_of(person).spot, shift)
+      else panic("everyone can be reached")
+    if steps.is_empty() { @app.greet(person) }
+    for direction in steps {
+      if @app.inquiry.daylight.shift() == shift { @app.walk(direction) }
+    }
+  }
+}
+
+// Types the keys, and returns the text on the screen with its lines unwrapped.
+pub fn Player.read(edit self, keys: Str = "") -> Text { @press(keys).words().list().join(" ") }
+
 // From the list of claims, asks about this one. Returns the answer, with its lines unwrapped.
 pub fn Player.ask(edit self, topic: Size) -> Text {
   row = @app.inquiry.notebook.outline().find(topic) else panic("a topic is in the notebook")
-  @press("\x1b[H" + "j".repeat(row) + "\r").words().list().join(" ")
+  @read("\x1b[H" + "j".repeat(row) + "\r")
 }
 
-// Opens the list of witnesses, and summons these.
+// Opens the list of witnesses, and summons these, or dismisses any who are summoned already.
 pub fn Player.summon(edit self, witnesses: [Person]) {
   _ = @press("c")
   for person in witnesses {

@@ -1,5 +1,10 @@
-import ./cases
+import random
+import ./cases { CaseNumber }
+import ./court { Hearing }
+import ./judge { Finding }
+import ./people
 import ./player { Player }
+import ./statements { Statement }
 
 // Meets these people, summons them without asking them anything, and begins the trial.
 fn in_court(witnesses: [Person]) -> Player {
@@ -57,4 +62,108 @@ test "the case after the last is the first" {
   var player = Player(cases.case_count)
   player.begin()
   expect player.press("ct" + " ".repeat(50) + "n").contains("Case 1:")
+}
+
+table expected_heading(verdict: Verdict) -> Str {
+  :guilty     => "G U I L T Y"
+  :not_proven => "N O T P R O V E N"
+  :innocent   => "I N N O C E N T"
+}
+
+// The mark, and the judge's last words on an ordinary statement and on an accusation.
+table expected_ruling(finding: Finding) -> (Str, Str, Str) {
+  :accepted(_)    => ("✓", "I accept it.”", "The accusation stands.”")
+  :defeated(_, _) => ("✗", "It is defeated.”", "The accusation falls.”")
+  :unresolved     => ("?", "I can make nothing of it.”", "The accusation is not proven.”")
+}
+
+fn Player.expect_testimony(edit self, statements: [Statement], person: Person) {
+  screen = @read()
+  expect screen.starts_with("{person.full_name()} is sworn")
+  for statement in statements {
+    expect screen.contains(statement.script.words) == (statement.speaker == person)
+  }
+
+  news = court.said_by(statements, person).count(id => not @app.inquiry.notebook.heard.has(id))
+  expect screen.count("(news to you!)") == news
+  _ = @press("\r")
+}
+
+// Pages through the deliberation, and returns the statements that the judge ruled on aloud.
+fn Player.expect_rulings(edit self, statements: [Statement], hearing: Hearing) -> List<Size> {
+  var ruled = List<Size>(), screen = @read()
+  while screen.starts_with("The judge considers") {
+    for id, statement in statements {
+      (name, gist) = (statement.speaker.called, statement.script.gist)
+      if screen.contains("{name}: {gist}") { expect hearing.heard.has(id) }
+      if not screen.contains("“{name} says that {gist}.") { continue }
+      (mark, on_a_claim, on_an_accusation) = expected_ruling(hearing.findings[id])
+      expect screen.contains("► {mark} ")
+      expect screen.contains(if statement.is_accusation { on_an_accusation } else { on_a_claim })
+      ruled.push(id)
+    }
+
+    screen = @read("\r")
+  }
+
+  ruled
+}
+
+// Reads every page of the trial, and compares it with the court's hearing of these witnesses.
+fn Player.expect_trial_of(edit self, witnesses: [Person]) {
+  statements = @app.inquiry.case.statements
+  hearing = court.hold_trial(statements, witnesses)
+  for person in [Person.odo, :bede] + witnesses { @expect_testimony(statements, person) }
+
+  // He rules once on each accusation that was heard, and on each challenge to what he rules on.
+  ruled = @expect_rulings(statements, hearing)
+  expect Set.of(ruled).size == ruled.size
+  for id, statement in statements {
+    matters = statement.is_accusation or statement.challenges.any(target => ruled.has(target))
+    expect ruled.has(id) == (hearing.heard.has(id) and matters)
+  }
+
+  screen = @read()
+  expect screen.starts_with(expected_heading(hearing.verdict))
+  for id, statement in statements {
+    row = "{expected_ruling(hearing.findings[id]).0} {statement.speaker.called}: {statement.script.gist}"
+    expect screen.contains(row) == (statement.is_accusation and hearing.heard.has(id))
+  }
+}
+
+type BenchSize = Size where it <= 3
+
+// Few sets of witnesses free her, so this draws until it has the verdict that's wanted, if it can.
+test "the trial hears those who were summoned, and shows the court's rulings" (
+  number: CaseNumber,
+  wanted: Verdict,
+  size: BenchSize,
+  seed: Int,
+) {
+  set_time_limit(120s)
+  var player = Player(number), rng = random.new(seed), villagers = copy people.villagers
+  count = if wanted is :guilty { size } else { 3 }
+  for _ in 0..300 {
+    rng.shuffle(edit villagers)
+    verdict = court.hold_trial(player.app.inquiry.case.statements, villagers[..count]).verdict
+    if verdict == wanted { break }
+  }
+
+  // One more villager is met and summoned, and then dismissed.
+  (witnesses, dismissed) = (villagers[..count], villagers[count])
+  player.begin()
+  for person in villagers[..count + 1] {
+    player.hurry_to(person)
+    if player.app.screen is :night {
+      _ = player.press("\r")
+      player.hurry_to(person)
+    }
+
+    _ = player.press("\x1b")
+  }
+
+  if player.app.screen is :night { _ = player.press("\r") }
+  player.summon([dismissed] + witnesses.first_items(2) + [dismissed] + witnesses[min(count, 2)..])
+  _ = player.press("t")
+  player.expect_trial_of(witnesses)
 }
