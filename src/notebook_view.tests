@@ -1,4 +1,7 @@
+import ./cases { CaseNumber }
+import ./people { Person }
 import ./player { Player }
+import ./statements { Statement }
 
 // In case 9, Cuthbert answers the first charge, and restores what Ralph says about the third.
 fn after_asking_cuthbert() -> Player {
@@ -31,4 +34,132 @@ test "reading takes no time" {
   var player = after_asking_cuthbert()
   before = player.app.inquiry.daylight
   expect player.press("njjk\rn").contains("pound") and player.app.inquiry.daylight == before
+}
+
+table expected_forecast(verdict: Verdict) -> Str {
+  :guilty     => "she would be convicted."
+  :not_proven => "she would go free, on a doubt."
+  :innocent   => "she would be cleared."
+}
+
+// Holds a real trial of a case in which all that isn't in the notebook is said by somebody else.
+fn trial_of_the_notebook(inquiry: Inquiry, witnesses: [Person]) -> Hearing {
+  absent = people.villagers.first_where(person => not witnesses.has(person))
+    else panic("there are more villagers than witnesses")
+  var statements = copy inquiry.case.statements
+  for id in 0..statements.size {
+    if not inquiry.notebook.heard.has(id) { statements[id] = Statement { speaker: absent } }
+  }
+
+  court.hold_trial(statements, witnesses)
+}
+
+// Types the keys, and checks that the screen has none of the words that haven't been heard.
+fn Player.read_fairly(edit self, keys: Str) -> Text {
+  screen = @read(keys)
+  for id, statement in @app.inquiry.case.statements {
+    if @app.inquiry.notebook.heard.has(id) { continue }
+    expect not screen.contains(statement.script.gist)
+      and not screen.contains(statement.script.words)
+  }
+
+  screen
+}
+
+// From the village, looks at each row of the notebook and of the list of witnesses.
+fn Player.expect_true_forecast(edit self, witnesses: [Person]) {
+  inquiry = @app.inquiry
+  hearing = trial_of_the_notebook(inquiry, witnesses)
+  forecast = expected_forecast(hearing.verdict)
+  _ = @press("n\x1b[H")
+  for id in inquiry.notebook.outline() {
+    screen = @read_fairly("")
+    expect screen.contains(forecast)
+    statement = inquiry.case.statements[id]
+    if inquiry.notebook.heard.has(id) {
+      label = "{statement.speaker.called}: {statement.script.gist}"
+      row = @press("").lines().first_where(line => line.contains(label)) else ""
+      expect row.contains(label)
+      expect row.contains("✓") == (hearing.findings[id] is :accepted(_))
+      expect row.contains("✗") == (hearing.findings[id] is :defeated(_, _))
+      expect row.contains("?") == (hearing.heard.has(id) and hearing.findings[id] is :unresolved)
+    }
+
+    _ = @press("j")
+  }
+
+  _ = @press("c\x1b[H")
+  for person in people.villagers {
+    screen = @read_fairly("j")
+    expect screen.contains(forecast)
+    expect screen.contains("[x] {person.full_name()}") == witnesses.has(person)
+  }
+
+  _ = @read_fairly("\x1b")
+}
+
+type Winner = Size where it < 3
+type Whom = anyone(Person) | winner(Winner)
+data Call { whom: Whom, buys_ale: Bool, topics: List<u8>, toggles_summons: Bool }
+
+// The calls lean toward the case's solution, so that the forecast isn't always a conviction.
+test "until the trial, the screens go by the notebook alone" (
+  number: CaseNumber,
+  calls: List<Call>,
+) {
+  set_time_limit(120s)
+  var player = Player(number), witnesses = List<Person>()
+  player.begin()
+  for call in calls.first_items(6) {
+    person = match call.whom {
+      :anyone(anyone) => anyone
+      :winner(at) => player.app.inquiry.case.solution[at]
+    }
+
+    player.hurry_to(person)
+    for choice in call.topics.first_items(3) {
+      if player.app.screen is not :topics(_) { break }
+      row = choice % player.app.inquiry.notebook.outline().size
+      _ = player.read_fairly("\x1b[H" + "j".repeat(row) + "\r")
+      if player.app.screen is :exchange(_, _) { _ = player.read_fairly("\r") }
+    }
+
+    if call.buys_ale { _ = player.read_fairly("b") }
+    _ = player.read_fairly("\x1b")
+    if player.app.screen is :night { _ = player.press("\r") }
+    if player.app.is_day_of_trial { return }
+
+    if call.toggles_summons and not person.is_monk {
+      player.summon([person])
+      _ = player.press("\x1b")
+      if witnesses.has(person) {
+        witnesses.retain(other => other != person)
+      } else if witnesses.size < 3 and player.app.inquiry.met.has(person) {
+        witnesses.push(person)
+      }
+    }
+
+    player.expect_true_forecast(witnesses)
+  }
+}
+
+test "witnesses who have been heard out may promise an acquittal, or only a doubt" {
+  (number, witnesses, promise) = each(
+    (9, [Person.agnes, :cuthbert, :ralph], "she would be cleared."),
+    (5, [Person.cuthbert, :edith, :thurstan], "she would go free, on a doubt."),
+  )
+
+  var player = Player(number)
+  player.begin()
+  for person in witnesses {
+    player.hurry_to(person)
+    _ = player.press("b\x1b")
+    if player.app.screen is :night { _ = player.press("\r") }
+  }
+
+  player.summon(witnesses)
+  screen = player.press("")
+  expect screen.contains(promise) and screen.count("has told you all") == 3
+  _ = player.press("\x1b")
+  player.expect_true_forecast(witnesses)
 }
