@@ -122,3 +122,21 @@ test "an advocate who knows whom to look for can summon them in time" (number: C
 
   expect court.hold_trial(inquiry.case.statements, inquiry.summoned).verdict == :innocent
 }
+
+// So this holds for the solution of every case, and not just for those that are drawn above.
+test "any three villagers can be reached and summoned on the first day" {
+  start = Inquiry.new(cases.deal(1))
+  for i in 0..people.villagers.size {
+    for j in 0..i {
+      for k in 0..j {
+        var inquiry = copy start
+        for person in [people.villagers[i], people.villagers[j], people.villagers[k]] {
+          expect inquiry.go_to(person)
+          inquiry.summon(person)
+        }
+
+        expect inquiry.summoned.size == 3 and inquiry.daylight.day == 1
+      }
+    }
+  }
+}

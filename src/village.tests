@@ -21,3 +21,30 @@ test "everyone works on open ground of their own, within 60 steps of the lodging
     }
   }
 }
+
+// All the ground that can be walked to from the lodging, without crossing these spots.
+fn ground_around(obstacles: Set<Spot>) -> Set<Spot> {
+  var found = Set.of([lodging]), pending: List<Spot> = [lodging]
+  while pending.pop() is some(spot) {
+    for direction in Direction.all {
+      next = spot.toward(direction)
+      if not next.is_open() or obstacles.has(next) or found.has(next) { continue }
+      found.add(next)
+      pending.push(next)
+    }
+  }
+
+  found
+}
+
+test "nobody who comes to work can shut the advocate in" {
+  shift = each(Shift.all)
+  workers = Set.of(Person.all.map(person => post(person, shift).spot))
+  around_them = ground_around(workers)
+  expect around_them == ground_around(Set()).difference(workers)
+
+  // The advocate may be standing on someone's post at noon.
+  for spot in workers {
+    expect Direction.all.any(direction => around_them.has(spot.toward(direction)))
+  }
+}
