@@ -50,12 +50,56 @@ test "after the third night, there's no way back to the village" {
   expect player.press("\x1b").contains("The morning of the trial")
 }
 
+test "on the morning of the trial, the witnesses can still be changed" {
+  var player = Player(9)
+  player.begin()
+  for person in [Person.agnes, :cuthbert] {
+    player.hurry_to(person)
+    _ = player.press("\x1b")
+  }
+
+  player.summon([:agnes])
+  _ = player.press("\x1b")
+  for _ in 0..3 { _ = player.press("ad".repeat(360) + "\r") }
+  expect player.press("").contains("The morning of the trial")
+  player.summon([:agnes, :cuthbert])
+  _ = player.press("t")
+  player.expect_trial_of([:cuthbert])
+}
+
+test "a retry has the same case, and none of what was learned or spent" (number: CaseNumber) {
+  var player = Player(number)
+  fresh = player.app.inquiry
+  player.begin()
+  player.hurry_to(:cuthbert)
+  _ = player.press("\r\rb\x1b")
+  player.summon([:cuthbert])
+  expect player.press("t" + " ".repeat(50) + "r").contains("Case {number}:")
+  expect player.app.inquiry == fresh
+}
+
 test "after the verdict, a solution can be seen and the case tried again" {
   var player = in_court([:cuthbert])
   expect not player.press("vrn").contains("You might have called")
   screen = player.press(" ".repeat(50) + "v")
   expect screen.contains("You might have called") and screen.contains("✗ Brother Odo")
   expect player.press("r").contains("Case 9:") and player.app.inquiry.met.is_empty()
+}
+
+test "the solution that's shown has three names, and every accusation defeated" (
+  number: CaseNumber,
+) {
+  var player = Player(number)
+  player.begin()
+  screen = player.read("ct" + " ".repeat(50) + "v")
+  statements = player.app.inquiry.case.statements
+  heading = screen.cut_text("✗").0
+  named = people.villagers.filter(person => heading.contains(person.called))
+  expect named.size == 3 and court.hold_trial(statements, named).verdict == :innocent
+  for statement in statements.filter(each => each.is_accusation) {
+    is_heard = statement.speaker.is_monk or named.has(statement.speaker)
+    expect screen.contains("✗ {statement.speaker.called}: {statement.script.gist}") == is_heard
+  }
 }
 
 test "the case after the last is the first" {

@@ -1,3 +1,5 @@
+import ./cases { CaseNumber }
+import ./court
 import ./player { Player }
 
 fn outside(size: (Int, Int) = (80, 24)) -> Player {
@@ -10,6 +12,47 @@ test "arrows, WASD and HJKL all walk, and the clock follows" {
   var player = outside()
   expect player.press("\x1b[A\x1b[Dah").contains("Day 1 of 3, 6:08")
   expect player.app.inquiry.spot == Spot { x: 33, y: 8 }
+}
+
+test "each walking key goes its own way" {
+  (keys, dx, dy) = each(
+    (["\x1b[A", "w", "k"], 0, -1),
+    (["\x1b[B", "s", "j"], 0, 1),
+    (["\x1b[D", "a", "h"], -1, 0),
+    (["\x1b[C", "d", "l"], 1, 0),
+  )
+
+  for key in keys {
+    var player = outside()
+
+    // This starts from the crossroads, where every way is open.
+    _ = player.press("w" + "a".repeat(8) + key)
+    expect player.app.inquiry.spot == Spot { x: 28 + dx, y: 8 + dy }
+  }
+}
+
+test "the map shows those who are near, have been met or have a lead" (
+  number: CaseNumber,
+  first: Person,
+  second: Person,
+) {
+  var player = Player(number)
+  player.begin()
+  player.hurry_to(first)
+  _ = player.press("b\x1b")
+  player.hurry_to(second)
+  rows = player.press("\x1b").lines()
+  inquiry = player.app.inquiry
+  for person in Person.all {
+    there = inquiry.post_of(person).spot
+    (dx, dy) = (there.x - inquiry.spot.x, there.y - inquiry.spot.y)
+    if (dx, dy) == (0, 0) { continue }
+    is_near = dx * dx + 4 * dy * dy <= 14 * 14
+    has_lead = court.said_by(inquiry.case.statements, person)
+      .any(id => inquiry.notebook.noted.has(id) and not inquiry.notebook.heard.has(id))
+    is_shown = rows[1 + there.y].char_list().get(1 + there.x) == person.initial.char_list()[0]
+    expect is_shown == (is_near or person == first or person == second or has_lead)
+  }
 }
 
 test "people appear only when they're near" {
