@@ -169,7 +169,8 @@ test "people agree with the judge about who contradicts a claim" (
   start = after_ale_with(drinker, number)
   for person in Person.all {
     var player = copy start
-    player.leave_for(person)
+    _ = player.press("\x1b")
+    player.hurry_to(person)
     for topic in start.app.inquiry.notebook.outline() {
       inquiry = player.app.inquiry
       if inquiry.daylight.is_dark() { break }
