@@ -7,8 +7,8 @@ import ./player { Player }
 import ./statements { Statement }
 
 // Meets these people, summons them without asking them anything, and begins the trial.
-fn in_court(witnesses: [Person]) -> Player {
-  var player = Player(9)
+fn in_court(witnesses: [Person], number: CaseNumber = 9) -> Player {
+  var player = Player(number)
   player.begin()
   for person in witnesses {
     player.visit(person)
@@ -39,6 +39,15 @@ test "the right witnesses clear her, in either order" {
   solution = cases.deal(9).solution
   var player = in_court(each(solution, solution.reversed()))
   expect player.press(" ".repeat(50)).contains("I N N O C E N T")
+}
+
+test "an accusation that hangs on a circle doesn't stand, and she goes free as not proven" {
+  witnesses = [Person.agnes, :gilbert, :thurstan]
+  var player = in_court(witnesses, number: 3)
+  player.expect_trial_of(witnesses)
+  screen = player.press("")
+  expect screen.contains("N O T   P R O V E N") and screen.contains("? Brother")
+  expect not screen.contains("✓")
 }
 
 test "after the third night, there's no way back to the village" {
