@@ -14,12 +14,16 @@ None.
 8. Nothing that a person tells me about who contradicts a claim is at odds with what the judge would count as a challenge.
 9. A person whom I ask about a claim keeps back nothing of their own that challenges it.
 10. An accusation whose only live challenge is caught in a circle isn't accepted, so it doesn't stand. If no other stands, the pig goes free as "not proven".
+11. The notebook's forecast gives away nothing that I haven't heard.
+12. I get four pennies, and no more.
+13. I meet someone only by standing beside them, before dusk.
 
 ## Other rules
 - Two monks bring three charges. They always testify, can be questioned like anyone else, and can't be summoned.
 - Two more accusations are held by villagers, and count only if those villagers are summoned.
 - Every case needs all three witnesses, and no more than four sets of them free her. Clearing her always needs a claim to be restored.
 - A day runs from 6:00 to 18:00, and people change their place of work at noon. What's begun before dusk may be finished. Each morning begins at the pound.
+- Standing beside someone means being within one square of them, and a diagonal counts.
 - Until I leave a conversation, the person is described at the work where I found them, even after noon. Once I leave, they're wherever the clock puts them.
 - In conversation, a claim is contradicted by just those statements that the judge would count as challenges to it, if everyone testified. A denial and the statement that it denies challenge each other. An ordinary reply challenges one way only.
 - Someone who is asked about a claim tells the claim itself if it's theirs, and each of their own challenges to it, leaving out what I've heard. They name the people they know of whose challenges aren't in my notebook yet.

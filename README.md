@@ -31,16 +31,49 @@ But Cuthbert also saw her at the pear tree, and you won't know that until you bu
 
 ## What's proved
 
+The judge and the trial:
 - The judge always finishes. He accepts a statement exactly when every challenge to it that was heard is defeated, and defeats one exactly when an accepted statement challenges it.
 - A circle of challenges stays unresolved, unless an accepted statement outside it challenges one of its members.
 - The pig is convicted exactly when an accusation is accepted, and found innocent exactly when every accusation that was heard is defeated. Otherwise the verdict is "not proven".
 - The court hears every statement of the monks and the witnesses, and nobody else's. The order of the witnesses never changes the verdict.
-- Every case that is dealt has up to three villagers who clear her. That holds because it's checked on every deal, and a draft that fails is thrown away. That dealing ends is tested, for all 999 cases.
-- Someone who is asked about a claim keeps back nothing of their own that the judge would count as a challenge to it, if everyone testified. Each lead that they give is such a challenge. Their answer is right about whether there's any challenge, and about whether one is still missing from your notebook.
-- At most three people are summoned, and they are all villagers whom you have met.
-- The clock never passes the third day, and no question or jug of ale begins after dusk.
+- The trial that the courtroom holds is that hearing, of your case and just the witnesses whom you summoned. Its scenes swear the monks, then those witnesses in order, and nobody else. When it draws a verdict, the heading is that hearing's.
 
-The rest is only tested: that the screens pass your witnesses to the court and show what it found, what the judge says aloud, that a conversation's screens ask the right person and put the answer into the right words, which leads people know of, the work that they're described at, what walking costs, and that everyone can be reached in time. A scripted advocate who goes only by the notebook has to win at least 90 of the first 100 cases.
+Conversations:
+- The answer to a question or a jug of ale comes from the person whom you greeted, who is also the person that the conversation's screens are given. The notebook hears just what they tell.
+- Someone who is asked about a claim keeps back nothing of their own that the judge would count as a challenge to it, if everyone testified. Each lead that they give is such a challenge, and none that they know of stays out of your notebook. Their answer is right about whether there's any challenge, and about whether one is still missing from your notebook.
+- A question takes 30 minutes and no money. It's answered exactly when you're with someone before dusk, haven't put it to them before, and it's about a claim that you have heard or a lead to them.
+- Ale takes 2 hours and a penny, and brings out all of that person's statements. It's sold exactly when you're with someone before dusk, have a penny, and haven't heard them out. You have four pennies, and never get another.
+- A refused question or jug costs nothing and tells you nothing. After the charges, nothing else adds to the notebook, and nothing is ever taken out of it.
+
+The notebook's forecast:
+- It's the judge's ruling on just those statements of the monks and your witnesses that you have heard.
+- Nothing that you haven't heard makes a difference to its verdict or its marks.
+- If the monks and your witnesses have no more to say, the trial has the same verdict.
+
+The village, within one attempt at a case:
+- You can meet someone exactly when it's before dusk and you stand within one square of where they're at work. There's no other way to meet them.
+- At most three people are summoned, and they are all different villagers whom you have met. A summons or a dismissal takes no time, and nothing else changes the witnesses.
+- You move only by a step of one square onto open ground, which takes 2 minutes, or by waking at the pound.
+- The clock never goes back or passes the third day, and no step, question or jug of ale begins after dusk. The game is on the map only by day, so there's no way back to it after the third night.
+
+The proofs are about calls that return. Apart from the judge, nothing is proved to finish, and indexes that aren't proved safe are checked as the game runs.
+
+## What's checked on every deal
+
+Every case that is dealt has up to three villagers who clear her. That's proved only because the dealer tries it, and throws away a draft that fails.
+
+## What's only tested
+
+For every input:
+- All 999 cases can be dealt, and each is tried with all 176 sets of witnesses. One to four sets free her, each of those has three witnesses, and clearing her always needs a restored claim.
+- Any three villagers can be reached and summoned on the first day, and nobody's post can shut you in.
+
+On drawn cases and on examples:
+- What the screens print, apart from the verdict's heading: the testimony, what the judge says aloud and his marks, the words of an answer, the work that people are described at, who shows on the map, and the solution.
+- That the notebook and the list of witnesses show the proved forecast, and that no screen before the trial prints words that you haven't heard.
+- That each key does what it should, and that a retry starts the same case afresh.
+- How a case is drafted, including who knows of which lead, and which ground is open.
+- The difficulty. A scripted advocate who goes only by the notebook has to win at least 90 of the first 100 cases.
 
 ## The code
 
@@ -49,6 +82,6 @@ The rest is only tested: that the screens pass your witnesses to the court and s
 | judge, judge_lemmas, court | Weighing statements, the verdict, and their proofs |
 | tales.txt, tales, drafts, cases | What people can say, and how a case is made from it |
 | village.txt, village, people, daylight | The map, the cast and the clock |
-| inquiry, notebook | What the advocate may do, and what they learn |
+| inquiry, inquiry_lemmas, notebook | What the advocate may do, what they learn, and the forecast's proofs |
 | trial | The trial's scenes, and the judge's words |
 | app, view, pages, the other views, outline, look | The screens and their keys |
