@@ -71,8 +71,8 @@ For every input:
 On drawn cases and on examples:
 - What the screens print, apart from the verdict's heading: the testimony, what the judge says aloud and his marks, the words of an answer, the work that people are described at, who shows on the map, and the solution.
 - That the notebook and the list of witnesses show the proved forecast, and that no screen before the trial prints words that you haven't heard.
-- That each key does what it should, and that a retry starts the same case afresh.
-- How a case is drafted, including who knows of which lead, and which ground is open.
+- That each key does what it should, that the courtroom pages through every scene, and that a retry starts the same case afresh.
+- How a case is drafted, including who knows of which lead, which ground is open, and where people work.
 - The difficulty. A scripted advocate who goes only by the notebook has to win at least 90 of the first 100 cases.
 
 ## The code

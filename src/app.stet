@@ -61,6 +61,23 @@ pub type App {
   claim if @screen is :night { @inquiry.daylight.is_dark() }
   claim if @is_day_of_trial { @inquiry.daylight.day == 3 and @inquiry.daylight.is_dark() }
 
+  // Short of starting afresh, nothing gives back time or money, or swaps the case.
+  claim every method except [start_case, retry, next_case] {
+    is_continuation(old @inquiry, @inquiry)
+  }
+
+  claim every method except [start_case, retry, next_case, toggle_summons] {
+    @inquiry.summoned == old @inquiry.summoned
+  }
+
+spec fn is_continuation(before: Inquiry, after: Inquiry) -> Bool {
+  (was, now) = (before.daylight, after.daylight)
+  after.case == before.case
+    and after.pennies <= before.pennies
+    and after.notebook.heard.has_all(before.notebook.heard)
+    and (now.day > was.day or (now.day == was.day and now.minute >= was.minute))
+}
+
 pub spec fn is_talking_to(inquiry: Inquiry, person: Person) -> Bool {
   inquiry.company is some(company) and company.person == person
 }
@@ -142,6 +159,18 @@ pub fn App.resume_talk(edit self, person: Person) {
 
 pub fn App.toggle_summons(edit self, person: Person) {
   proved require @screen is :notebook | :summons
+
+  spec was = old @inquiry
+  claim every other: Person {
+    if other != person { @inquiry.summoned.has(other) == was.summoned.has(other) }
+  }
+
+  claim @inquiry.summoned.has(person)
+    == (not was.summoned.has(person)
+      and was.met.has(person)
+      and not person.is_monk
+      and was.summoned.size < 3)
+  claim @inquiry.daylight == was.daylight
 
   if @inquiry.summoned.has(person) { return @inquiry.dismiss(person) }
   @inquiry.summon(person) catch refusal { @refuse(refusal) }

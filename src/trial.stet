@@ -67,6 +67,7 @@ fn Trial.deliberation(self) -> List<Scene> {
 }
 
 pub fn Trial.scene(self) -> Scene {
+  claim (result is :verdict) == (@at == @scenes.size - 1)
   claim if result is :testimony(person) { person.is_monk or @witnesses.has(person) }
 
   @scenes[@at]
