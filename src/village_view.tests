@@ -55,6 +55,15 @@ test "the map shows those who are near, have been met or have a lead" (
   }
 }
 
+test "no lead is cut off when there are many people in sight" {
+  var player = Player(9)
+  player.begin()
+  player.visit(:agnes)
+  screen = player.read("b\x1bs")
+  expect screen.contains("Cuthbert the smith, Hawise the baker. Leads: Brother Odo (abbey), ")
+  expect screen.contains("Maud (orchard)")
+}
+
 test "people appear only when they're near" {
   var player = outside()
   expect not player.press("w").contains("A")
