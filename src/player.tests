@@ -16,7 +16,12 @@ pub fn Player.new(number: CaseNumber, size: (Int, Int) = (80, 24)) -> Player {
 // Types the keys, and returns the text on the screen afterward.
 pub fn Player.press(edit self, keys: Str) -> Text {
   @session.send_keys(keys, uses_alt: false)
-  @session.render((edit provider) => with ui.View = edit provider { view.show(edit @app) }).text()
+  frame = @session.render((edit provider) => with ui.View = edit provider { view.show(edit @app) })
+  screen = frame.text()
+
+  // An ellipsis marks text that had no room, and 80 by 24 has to be enough for every screen.
+  if frame.columns >= 80 and frame.rows >= 24 { expect not screen.contains("…") }
+  screen
 }
 
 // Goes from the title page to the first morning.

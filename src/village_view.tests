@@ -1,6 +1,7 @@
 import ./cases { CaseNumber }
 import ./court
 import ./player { Player }
+import ./routes
 
 fn outside(size: (Int, Int) = (80, 24)) -> Player {
   var player = Player(1, size)
@@ -31,6 +32,11 @@ test "each walking key goes its own way" {
   }
 }
 
+fn has_lead(inquiry: Inquiry, person: Person) -> Bool {
+  court.said_by(inquiry.case.statements, person)
+    .any(id => inquiry.notebook.noted.has(id) and not inquiry.notebook.heard.has(id))
+}
+
 test "the map shows those who are near, have been met or have a lead" (
   number: CaseNumber,
   first: Person,
@@ -48,10 +54,41 @@ test "the map shows those who are near, have been met or have a lead" (
     (dx, dy) = (there.x - inquiry.spot.x, there.y - inquiry.spot.y)
     if (dx, dy) == (0, 0) { continue }
     is_near = dx * dx + 4 * dy * dy <= 14 * 14
-    has_lead = court.said_by(inquiry.case.statements, person)
-      .any(id => inquiry.notebook.noted.has(id) and not inquiry.notebook.heard.has(id))
     is_shown = rows[1 + there.y].char_list().get(1 + there.x) == person.initial.char_list()[0]
-    expect is_shown == (is_near or person == first or person == second or has_lead)
+    expect is_shown == (is_near or person == first or person == second or has_lead(inquiry, person))
+  }
+}
+
+// Ale fills the notebook with leads. The caption is then read at each step of a long walk.
+test "the caption names every lead, and where they are now" (
+  number: CaseNumber,
+  drinkers: [Person; 3],
+  goal: Person,
+) {
+  set_time_limit(120s)
+  var player = Player(number)
+  player.begin()
+  for person in drinkers {
+    player.hurry_to(person)
+    _ = player.press("b\x1b")
+    if player.app.screen is :night { _ = player.press("\r") }
+  }
+
+  start = player.app.inquiry
+  steps = routes.route(start.spot, start.post_of(goal).spot, start.daylight.shift())
+    else panic("everyone can be reached")
+  for direction in steps.first_items(20) {
+    player.app.walk(direction)
+    inquiry = player.app.inquiry
+    if player.app.screen is not :village { return }
+
+    // In these places, the caption is about the neighbor or the pig.
+    if inquiry.neighbor() is not none or inquiry.spot == village.lodging { continue }
+    screen = player.read()
+    for person in Person.all {
+      entry = "{person.called} ({inquiry.post_of(person).place})"
+      expect screen.contains(entry) == has_lead(inquiry, person)
+    }
   }
 }
 
