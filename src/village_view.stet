@@ -1,6 +1,7 @@
 // The map, with the time above it and a few words below it.
 import extra/term_ui as ui
 import extra/tui { Color, Frame, Key, Run, Style }
+import unicode/wrapping
 import ./app { App }
 import ./daylight
 import ./inquiry { Inquiry }
@@ -29,15 +30,20 @@ table style_of(terrain: Terrain) -> Style {
   :ornament => Style {}
 }
 
-const caption_rows = 3
+// The caption always has this much room, so that the map keeps its size unless there's more to say.
+const min_caption_rows = 3
 
 pub fn show(edit app: App) {
   clock(app.inquiry)
-  ui.with_size((_, rows) => ui.column(padding: (1, 0), () => {
+  ui.with_size((columns, rows) => ui.column(padding: (1, 0), () => {
+    lines = wrap(caption(app.inquiry), columns - 2)
+
+    // On a small terminal, a long caption mustn't crowd out the map.
+    caption_rows = max(min(lines.size, rows / 3), min_caption_rows)
     map_rows = (rows - caption_rows).clamp(1, village.height)
     ui.canvas(height: :fixed(map_rows), (edit frame) => draw_map(edit frame, app.inquiry))
     if rows > map_rows + caption_rows { ui.label("") }
-    ui.text(caption(app.inquiry))
+    ui.text(lines.join("\n"))
   }))
 
   for direction in Direction.all {
@@ -88,6 +94,11 @@ fn caption(inquiry: Inquiry) -> Text {
   leads =
     inquiry.people_to_find().map(person => "{person.called} ({inquiry.post_of(person).place})")
   "In sight: {sight}." + if leads.is_empty() { "" } else { "\nLeads: {leads.join(", ")}." }
+}
+
+fn wrap(text: Str, columns: Int) -> List<Text> {
+  text.lines()
+    .flat_map(line => wrapping.at_spaces(line, F64(columns), word => F64(word.char_count())))
 }
 
 fn draw_map(edit frame: Frame, inquiry: Inquiry) {
