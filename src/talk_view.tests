@@ -78,6 +78,13 @@ fn after_ale_with(person: Person, number: cases.CaseNumber) -> Player {
   player
 }
 
+// In case 196, Brother Odo brings all three charges, and Brother Bede has no statement at all.
+test "a monk who knows nothing says so over his ale" {
+  var player = after_ale_with(:bede, 196)
+  screen = player.read()
+  expect screen.contains("Brother Bede has nothing to tell") and not screen.contains("comes out")
+}
+
 // In case 2, Agnes's claim about the loaf is a denial of Edith's, and has no reply of its own.
 test "someone whose claim is denied tells it when they're asked about the denial" {
   var player = after_ale_with(:agnes, 2)
