@@ -61,6 +61,9 @@ pub fn quotation(statement: Statement) {
 
 // There are no gaps between these, so that the most that anyone knows fits on one screen.
 pub fn quotations(statements: [Statement], ids: [Size], notebook: Notebook) {
+  // A page has to say when someone is silent, or it looks as if their words were lost.
+  proved require not ids.is_empty()
+
   ui.column(() => {
     for id in ids {
       ui.styled_text([
