@@ -47,14 +47,20 @@ pub fn exchange(edit app: App, person: Person, said: Exchange) {
   village_view.clock(app.inquiry)
   look.page(person.full_name(), () => match said {
     :question(topic, answer) => answer_page(app.inquiry, person, topic, answer)
-    :ale(told) => {
-      ui.text("Over a jug of ale it all comes out, just as it would in court.")
-      outline.quotations(app.inquiry.case.statements, told, app.inquiry.notebook)
-    }
+    :ale(told) => ale_page(app.inquiry, person, told)
   })
 
   if look.is_going_on("go on") { app.resume_talk(person) }
   if ui.is_pressed(:escape, help: "leave") { app.go_outside() }
+}
+
+fn ale_page(inquiry: Inquiry, person: Person, told: [Size]) {
+  if told.is_empty() {
+    return ui.text("{person.called} has nothing to tell, here or in court, but finishes the jug.")
+  }
+
+  ui.text("Over a jug of ale it all comes out, just as it would in court.")
+  outline.quotations(inquiry.case.statements, told, inquiry.notebook)
 }
 
 fn answer_page(inquiry: Inquiry, person: Person, topic: Size, answer: Answer) {

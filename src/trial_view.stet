@@ -41,9 +41,9 @@ fn testimony(trial: Trial, notebook: Notebook, person: Person) {
     said = court.said_by(trial.statements, person)
     if said.is_empty() {
       ui.text("{person.called} has nothing to add, and adds it in Latin.")
+    } else {
+      outline.quotations(trial.statements, said, notebook)
     }
-
-    outline.quotations(trial.statements, said, notebook)
   })
 }
 
