@@ -57,6 +57,14 @@ pub type App {
   }
 
   // No day is cut short, and after the third night there's no way back to the village.
+  claim every method except [start_case, retry, next_case] {
+    if @inquiry.daylight.day != old @inquiry.daylight.day {
+      old @inquiry.daylight.minute >= 18 * 60
+        and @inquiry.daylight.day == old @inquiry.daylight.day + 1
+        and @inquiry.daylight.minute == 6 * 60
+    }
+  }
+
   claim if @screen is :village { not @inquiry.daylight.is_dark() }
   claim if @screen is :night { @inquiry.daylight.is_dark() }
   claim if @is_day_of_trial { @inquiry.daylight.day == 3 and @inquiry.daylight.is_dark() }
