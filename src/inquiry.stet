@@ -119,6 +119,9 @@ pub fn Inquiry.new(take case: Case) -> Inquiry {
   claim result.daylight.day == 1 and result.daylight.minute == 6 * 60
   claim result.met.is_empty() and result.summoned.is_empty() and result.company is none
   claim result.pennies == 4
+  claim every person: Person {
+    every topic: Size { not result.notebook.has_asked(person, topic) }
+  }
 
   notebook = Notebook.new(case.statements)
   Inquiry { case, daylight: Daylight.new(), notebook }
@@ -223,6 +226,15 @@ pub fn Inquiry.ask(edit self, topic: Size) -> Answer {
       and daylight.took(old @daylight, @daylight, 30)
   }
 
+  // No other question is used up.
+  claim every other: Person {
+    every id: Size {
+      if id != topic or @company?.person != some(other) {
+        @notebook.has_asked(other, id) == (old @notebook).has_asked(other, id)
+      }
+    }
+  }
+
   claim @company == old @company and @pennies == old @pennies
 
   person = @company?.person else fail Refusal.too_far
@@ -255,6 +267,12 @@ pub fn Inquiry.buy_ale(edit self) -> List<Size> {
       and @notebook.drained.has(company.person)
       and @pennies == old @pennies - 1
       and daylight.took(old @daylight, @daylight, 120)
+  }
+
+  claim every other: Person {
+    every id: Size {
+      @notebook.has_asked(other, id) == (old @notebook).has_asked(other, id)
+    }
   }
 
   claim @company == old @company
