@@ -1,3 +1,5 @@
+import random
+import ./drafts
 import ./statements { Script }
 
 fn reply(speaker: Person, target: Size, gossips: [Person] = []) -> Statement {
@@ -53,4 +55,31 @@ test "hearing someone out uncovers their own accusation, and the quarrels that t
   var notebook = Notebook(sample)
   expect notebook.hear_out(sample, :maud) == [3, 5]
   expect notebook.heard == Set.of([0, 3, 5]) and notebook.noted == Set.of([0, 1, 2, 3, 5])
+}
+
+// Whether this statement is a reply to that one, or a reply to a reply to it, and so on.
+fn leads_back_to(statements: [Statement], id: Size, earlier: Size) -> Bool {
+  target = statements[id].script.answers else return false
+  target == earlier or leads_back_to(statements, target, earlier)
+}
+
+// The claims say which leads have to be in the notebook, and would allow any others besides.
+test "the notebook has no lead that nobody gave" (seed: Int) {
+  var rng = random.new(seed)
+  statements = drafts.draft(edit rng)
+  var notebook = Notebook(statements), gossip = Set<Size>()
+  for _ in 0..40 {
+    person = Person.all[rng.below(Person.all.size)]
+    if rng.chance(0.1) {
+      _ = notebook.hear_out(statements, person)
+    } else {
+      topics = notebook.outline().filter(id => notebook.is_topic(statements, person, id))
+      gossip.extend(notebook.ask(statements, person, topics[rng.below(topics.size)]).leads)
+    }
+
+    for id in 0..statements.size {
+      is_answered = notebook.heard.any(reply => leads_back_to(statements, reply, id))
+      expect notebook.noted.has(id) == (notebook.heard.has(id) or gossip.has(id) or is_answered)
+    }
+  }
 }
