@@ -1,7 +1,9 @@
 # Notes
 
 ## Open questions
-None.
+- Should every case be one that a careful player can *solve* in three days? Every case has winning witnesses who can be reached in time, but nothing ensures that there's time to find out who they are. The tests' scripted advocate runs out of days and loses in 80 of the 999 cases, such as 4, 37 and 68. The dealer could throw those away, which would change the cases that those numbers give.
+- Should the game refuse a terminal smaller than 80 by 24? It runs on any, but cuts off what doesn't fit. At 40 by 12 that includes the ends of claims and quotations in the notebook, the leads under the map, and the forecast in the list of witnesses.
+- Should `t` ask before it begins the trial? It's one key and can't be undone, even with days left and nobody summoned, and a retry starts with an empty notebook. Quitting does ask.
 
 ## Rules that must always hold
 1. The judge accepts a statement when, and only when, every challenge to it that was heard has been defeated. Only an accepted statement defeats another.
@@ -19,7 +21,8 @@ None.
 13. I meet someone only by standing beside them, before dusk.
 
 ## Other rules
-- Two monks bring three charges. They always testify, can be questioned like anyone else, and can't be summoned.
+- There are two monks and three charges, which may all come from one of them. Both always testify, can be questioned like anyone else, and can't be summoned.
+- A monk may know nothing at all. Ale for him costs the same, and he says that he has nothing to tell.
 - Two more accusations are held by villagers, and count only if those villagers are summoned.
 - Every case needs all three witnesses, and no more than four sets of them free her. Clearing her always needs a claim to be restored.
 - A day runs from 6:00 to 18:00, and people change their place of work at noon. What's begun before dusk may be finished. Each morning begins at the pound.
@@ -30,5 +33,6 @@ None.
 - They end with "There was somebody contradicting" if a challenge is left that isn't in my notebook, "Nobody else contradicts" if every challenge is there as a statement or a lead, and "Nobody contradicts" if nothing in the case challenges the claim.
 - The same question can't be put to the same person twice. A refused question, the notebook and a summons take no time.
 - A person shows on the map when they're near, have been met, or have a lead pointing to them.
+- The caption under the map lists who is in sight and every lead, except beside someone or where the day begins. If it needs more room, the map gives up rows and scrolls.
 - The trial may begin early. After the third night it's all that is left, though the witnesses can still be changed.
 - A case's number fixes the case, so a retry has the same statements, with an empty notebook.

@@ -6,7 +6,7 @@ A terminal game. Petronilla the sow stands accused of eating the abbot's garden,
     tmp/main        # a case picked at random
     tmp/main 9      # one of the cases, from 1 to 999
 
-It looks best at 80 by 24 or more, on a dark background. Nothing is saved.
+It looks best on a dark background, and cuts off some text on a terminal smaller than 80 by 24. Nothing is saved.
 
 ## Playing
 
@@ -27,7 +27,7 @@ The judge accepts a claim only when every challenge to it is defeated, and only 
     ✗   └ Brother Odo: the accuser has new spectacles
     ✓     └ Ralph: the spectacles have no glass in them
 
-But Cuthbert also saw her at the pear tree, and you won't know that until you buy him ale or put him on oath.
+But Cuthbert also saw her at the pear tree, and you may not learn that until you buy him ale or put him on oath.
 
 ## What's proved
 
@@ -39,7 +39,7 @@ The judge and the trial:
 - The trial that the courtroom holds is that hearing, of your case and just the witnesses whom you summoned. Its scenes swear the monks, then those witnesses in order, and nobody else. When it draws a verdict, the heading is that hearing's.
 
 Conversations:
-- The answer to a question or a jug of ale comes from the person whom you greeted, who is also the person that the conversation's screens are given. The notebook hears just what they tell.
+- The answer to a question or a jug of ale comes from the person whom you greeted, and the notebook takes down just the words that they tell you.
 - Someone who is asked about a claim keeps back nothing of their own that the judge would count as a challenge to it, if everyone testified. Each lead that they give is such a challenge, and none that they know of stays out of your notebook. Their answer is right about whether there's any challenge, and about whether one is still missing from your notebook.
 - A question takes 30 minutes and no money. It's answered exactly when you're with someone before dusk, haven't put it to them before, and it's about a claim that you have heard or a lead to them.
 - Ale takes 2 hours and a penny, and brings out all of that person's statements. It's sold exactly when you're with someone before dusk, have a penny, and haven't heard them out. You have four pennies, and never get another.
@@ -54,7 +54,7 @@ The village, within one attempt at a case:
 - You can meet someone exactly when it's before dusk and you stand within one square of where they're at work. There's no other way to meet them.
 - At most three people are summoned, and they are all different villagers whom you have met. A summons or a dismissal takes no time, and nothing else changes the witnesses.
 - You move only by a step of one square onto open ground, which takes 2 minutes, or by waking at the pound.
-- The clock never goes back or passes the third day, and no step, question or jug of ale begins after dusk. The game is on the map only by day, so there's no way back to it after the third night.
+- The clock never goes back or passes the third day. No day ends before dusk, unless you begin the trial, and no step, question or jug of ale begins after dusk. The game is on the map only by day, so there's no way back to it after the third night.
 
 The proofs are about calls that return. Apart from the judge, nothing is proved to finish, and indexes that aren't proved safe are checked as the game runs.
 
@@ -70,10 +70,12 @@ For every input:
 
 On drawn cases and on examples:
 - What the screens print, apart from the verdict's heading: the testimony, what the judge says aloud and his marks, the words of an answer, the work that people are described at, who shows on the map, and the solution.
+- That no text is cut off at 80 by 24, and that the caption under the map names every lead.
+- That the notebook has no lead but those that people gave you, and the statements that their words lead back to.
 - That the notebook and the list of witnesses show the proved forecast, and that no screen before the trial prints words that you haven't heard.
 - That each key does what it should, that the courtroom pages through every scene, and that a retry starts the same case afresh.
 - How a case is drafted, including who knows of which lead, which ground is open, and where people work.
-- The difficulty. A scripted advocate who goes only by the notebook has to win at least 90 of the first 100 cases.
+- The difficulty. A scripted advocate who goes only by the notebook has to win at least 90 of the first 100 cases. That you can find out who the winning witnesses are in time isn't guaranteed.
 
 ## The code
 
