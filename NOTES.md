@@ -1,10 +1,5 @@
 # Notes
 
-## Open questions
-- Should every case be one that a careful player can *solve* in three days? Every case has winning witnesses who can be reached in time, but nothing ensures that there's time to find out who they are. The tests' scripted advocate runs out of days and loses in 80 of the 999 cases, such as 4, 37 and 68. The dealer could throw those away, which would change the cases that those numbers give.
-- Should the game refuse a terminal smaller than 80 by 24? It runs on any, but cuts off what doesn't fit. At 40 by 12 that includes the ends of claims and quotations in the notebook, the leads under the map, and the forecast in the list of witnesses.
-- Should `t` ask before it begins the trial? It's one key and can't be undone, even with days left and nobody summoned, and a retry starts with an empty notebook. Quitting does ask.
-
 ## Rules that must always hold
 1. The judge accepts a statement when, and only when, every challenge to it that was heard has been defeated. Only an accepted statement defeats another.
 2. A circle of statements that nothing outside it settles proves nothing.
@@ -19,6 +14,8 @@
 11. The notebook's forecast gives away nothing that I haven't heard.
 12. I get four pennies, and no more.
 13. I meet someone only by standing beside them, before dusk.
+14. The trial begins only when I've been asked and have answered `y`.
+15. Being asked, and saying no, changes nothing: not the clock, my pennies, my notebook, my witnesses or where I stand.
 
 ## Other rules
 - There are two monks and three charges, which may all come from one of them. Both always testify, can be questioned like anyone else, and can't be summoned.
@@ -35,4 +32,7 @@
 - A person shows on the map when they're near, have been met, or have a lead pointing to them.
 - The caption under the map lists who is in sight and every lead, except beside someone or where the day begins. If it needs more room, the map gives up rows and scrolls.
 - The trial may begin early. After the third night it's all that is left, though the witnesses can still be changed.
+- "Begin the trial?" is always asked, even on the morning of the trial. It names the witnesses in the order in which they'll be sworn, or says that nobody is summoned, and counts any empty places. It says nothing of how the trial will go, so the list and its forecast are hidden while it's up.
+- The question gives the daylight that would be given up, in hours and minutes: the rest of today until 18:00, and 12 hours for each later day. A part that is zero is left out, and on the morning of the trial so is the whole sentence.
+- Saying no goes back to the list with the same villager selected, and does nothing more. While the question is up, no other key of the game does anything, not even `q`.
 - A case's number fixes the case, so a retry has the same statements, with an empty notebook.
