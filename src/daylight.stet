@@ -63,6 +63,16 @@ pub fn Daylight.sleep(edit self) -> Bool {
   true
 }
 
+// The rest of today until dusk, and all of each later day. A talk that ran past dusk isn't taken
+// out of tomorrow.
+pub fn Daylight.minutes_left(self) -> Size {
+  claim result == (3 - @day) * 12 * 60 + if @minute < 18 * 60 { 18 * 60 - @minute } else { 0 }
+  claim (result == 0) == (@day == 3 and @is_dark())
+
+  today = if @is_dark() { 0 } else { dusk - @minute }
+  today + (day_count - @day) * (dusk - dawn)
+}
+
 pub fn Daylight.time_of_day(self) -> Text { "{@minute / 60}:{(@minute % 60).zero_pad(2)}" }
 
 test "a day has room for 360 steps, and there are three days" {
@@ -79,6 +89,21 @@ test "a talk that begins before dusk may run past it" {
   var daylight = Daylight { minute: dusk - 2 }
   expect daylight.spend(:jug_of_ale) and daylight.time_of_day() == "19:58"
   expect not daylight.spend(:step)
+}
+
+test "the daylight that's left is just what could still be walked away" {
+  var daylight = Daylight.new(), left = 36 * 60
+  loop {
+    expect daylight.minutes_left() == left
+    if daylight.spend(:step) { left -= 2 } else if not daylight.sleep() { break }
+  }
+
+  expect left == 0
+}
+
+test "a talk that runs past dusk takes nothing from the later days" {
+  expect Daylight { day: 2, minute: dusk + 118 }.minutes_left() == 12 * 60
+  expect Daylight { day: 3, minute: dusk + 118 }.minutes_left() == 0
 }
 
 test "people change their work at noon" {
