@@ -17,7 +17,8 @@ It looks best on a dark background, and cuts off some text on a terminal smaller
 | `b` | Buy ale, to hear all that someone knows. It takes 2 hours and one of your 4 pennies. |
 | Esc | Leave a conversation or a list. |
 | `n` | Open the notebook, which shows how the judge would rule on what you have heard. |
-| `c` | Choose the witnesses. From there, `t` begins the trial. |
+| `c` | Choose the witnesses. From there, `t` asks "Begin the trial?" |
+| `y`, `n` or Esc | Answer that question: `y` begins the trial, and `n` or Esc goes back to the list. No other key of the game works until you do. |
 | `?`, `q` | Read some advice, or quit. |
 
 The judge accepts a claim only when every challenge to it is defeated, and only an accepted claim defeats another. Here Ralph restores what Cuthbert says, so the accusation falls:

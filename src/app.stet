@@ -18,6 +18,7 @@ pub type Screen =
   | exchange(Person, Exchange)
   | notebook
   | summons
+  | confirming_trial
   | night
   | trial(Trial)
   | solution
@@ -191,7 +192,15 @@ pub fn App.end_night(edit self) {
   @screen = outside(@inquiry, @is_day_of_trial)
 }
 
+pub fn App.propose_trial(edit self) {
+  proved require @screen is :summons
+
+  @screen = :confirming_trial
+}
+
 pub fn App.begin_trial(edit self) {
+  proved require @screen is :confirming_trial
+
   claim @screen is :trial(_) and identical(@inquiry, old @inquiry)
 
   @screen = :trial(Trial.new(@inquiry.case.statements, @inquiry.summoned))

@@ -24,6 +24,14 @@ test "Ctrl-C isn't a success" {
   expect main() == 130
 }
 
+test "Ctrl-C works while the game asks whether to begin the trial" {
+  run_as_written()
+  Stdin.after(1s, "\r\rct")
+  Stdin.after(2s, "\x03")
+  expect main() == 130 and Terminal.mode is :normal
+  expect Stdout.out.contains("Nobody")
+}
+
 test "the terminal is put back after SIGTERM" {
   run_as_written()  // If the signal were lost, the program would rightly keep running.
   Signals.after(1s, :term)

@@ -61,6 +61,14 @@ pub fn Player.hurry_to(edit self, person: Person) {
   }
 }
 
+// Hurries to each of these people in turn, and leaves without asking them anything.
+pub fn Player.meet(edit self, villagers: [Person]) {
+  for person in villagers {
+    @hurry_to(person)
+    _ = @press("\x1b")
+  }
+}
+
 // Types the keys, and returns the text on the screen with its lines unwrapped.
 pub fn Player.read(edit self, keys: Str = "") -> Text { @press(keys).words().list().join(" ") }
 

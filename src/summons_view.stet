@@ -1,7 +1,9 @@
-// The list of villagers, from which the witnesses are chosen and the trial begins.
+// The list of villagers, from which the witnesses are chosen and the question that comes before
+// the trial.
 import extra/term_ui as ui
 import extra/tui { Run, Style }
 import ./app { App }
+import ./cases
 import ./court
 import ./inquiry { Inquiry }
 import ./look
@@ -28,7 +30,7 @@ pub fn show(edit app: App) {
   verb = if app.inquiry.summoned.has(app.witness) { "dismiss" } else { "summon" }
   if look.is_going_on(verb) { app.toggle_summons(app.witness) }
   if ui.is_pressed(:char('n'), help: "notebook") { app.open(:notebook) }
-  if ui.is_pressed(:char('t'), help: "begin the trial") { app.begin_trial() }
+  if ui.is_pressed(:char('t'), help: "begin the trial") { app.propose_trial() }
   if not app.is_day_of_trial
       and (ui.is_pressed(:escape, help: "close") or ui.is_pressed(:char('c'))) {
     app.go_outside()
@@ -80,4 +82,39 @@ fn details(inquiry: Inquiry, person: Person) {
       wraps: false,
     )
   }
+}
+
+// This takes the place of the list, whose forecast would say how the trial will go.
+pub fn confirm_trial(edit app: App) {
+  proved require app.screen is :confirming_trial
+
+  look.page("Begin the trial?", () => stakes(app.inquiry))
+  if ui.is_pressed(:char('y'), help: "begin the trial") { app.begin_trial() }
+  if ui.is_pressed(:char('n'), help: "go back") or ui.is_pressed(:escape, help: "go back") {
+    app.open(:summons)
+  }
+}
+
+// Who would be sworn, and what would go unused.
+fn stakes(inquiry: Inquiry) {
+  names = inquiry.summoned.map(person => person.called).join(", then ")
+  ui.text(if names.is_empty() { "Nobody is summoned." } else { "You have summoned {names}." })
+  if empty_places(cases.max_witnesses - inquiry.summoned.size) is some(words) { ui.text(words) }
+  left = inquiry.daylight.minutes_left()
+  if left > 0 {
+    ui.text("You would give up {hours_and_minutes(left)} of daylight.")
+  }
+}
+
+table empty_places(count: Int) -> Str? {
+  1    => "One place is empty."
+  2    => "Two places are empty."
+  3    => "All three places are empty."
+  else => none
+}
+
+fn hours_and_minutes(total: Size) -> Text {
+  hours = (total / 60).with_noun("hour", "hours")
+  minutes = (total % 60).with_noun("minute", "minutes")
+  if total < 60 { minutes } else if total % 60 == 0 { hours } else { "{hours} and {minutes}" }
 }

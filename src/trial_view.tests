@@ -16,7 +16,7 @@ fn in_court(witnesses: [Person], number: CaseNumber = 9) -> Player {
   }
 
   player.summon(witnesses)
-  _ = player.press("t")
+  _ = player.press("ty")
   player
 }
 
@@ -39,6 +39,25 @@ test "the right witnesses clear her, in either order" {
   solution = cases.deal(9).solution
   var player = in_court(each(solution, solution.reversed()))
   expect player.press(" ".repeat(50)).contains("I N N O C E N T")
+}
+
+test "the witnesses are sworn in the order that the question gave" {
+  witnesses = [Person.ralph, :agnes, :cuthbert]
+  var player = Player(9)
+  player.begin()
+  player.meet([:agnes, :cuthbert, :ralph])
+  player.summon(witnesses)
+  screen = player.read("t")
+  expect screen.contains("Ralph, then Agnes, then Cuthbert.") and not screen.contains("empty")
+  _ = player.press("y")
+  player.expect_trial_of(witnesses)
+  expect player.press("").contains("I N N O C E N T")
+}
+
+test "saying yes with nobody summoned has the monks alone sworn, and she's guilty" {
+  var player = in_court([])
+  player.expect_trial_of([])
+  expect player.press("").contains("G U I L T Y")
 }
 
 test "an accusation that hangs on a circle doesn't stand, and she goes free as not proven" {
@@ -72,7 +91,7 @@ test "on the morning of the trial, the witnesses can still be changed" {
   for _ in 0..3 { _ = player.press("ad".repeat(360) + "\r") }
   expect player.press("").contains("The morning of the trial")
   player.summon([:agnes, :cuthbert])
-  _ = player.press("t")
+  _ = player.press("ty")
   player.expect_trial_of([:cuthbert])
 }
 
@@ -83,7 +102,7 @@ test "a retry has the same case, and none of what was learned or spent" (number:
   player.hurry_to(:cuthbert)
   _ = player.press("\r\rb\x1b")
   player.summon([:cuthbert])
-  expect player.press("t" + " ".repeat(50) + "r").contains("Case {number}:")
+  expect player.press("ty" + " ".repeat(50) + "r").contains("Case {number}:")
   expect player.app.inquiry == fresh
 }
 
@@ -100,7 +119,7 @@ test "the solution that's shown has three names, and every accusation defeated" 
 ) {
   var player = Player(number)
   player.begin()
-  screen = player.read("ct" + " ".repeat(50) + "v")
+  screen = player.read("cty" + " ".repeat(50) + "v")
   statements = player.app.inquiry.case.statements
   heading = screen.cut_text("✗").0
   named = people.villagers.filter(person => heading.contains(person.called))
@@ -114,7 +133,7 @@ test "the solution that's shown has three names, and every accusation defeated" 
 test "the case after the last is the first" {
   var player = Player(cases.case_count)
   player.begin()
-  expect player.press("ct" + " ".repeat(50) + "n").contains("Case 1:")
+  expect player.press("cty" + " ".repeat(50) + "n").contains("Case 1:")
 }
 
 table expected_heading(verdict: Verdict) -> Str {
@@ -217,6 +236,6 @@ test "the trial hears those who were summoned, and shows the court's rulings" (
 
   if player.app.screen is :night { _ = player.press("\r") }
   player.summon([dismissed] + witnesses.first_items(2) + [dismissed] + witnesses[min(count, 2)..])
-  _ = player.press("t")
+  _ = player.press("ty")
   player.expect_trial_of(witnesses)
 }

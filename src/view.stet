@@ -1,4 +1,4 @@
-// Chooses the screen to show, and handles the keys that work on all of them.
+// Chooses the screen to show, and handles the keys that the screens share.
 import extra/term_ui as ui
 import ./app { App }
 import ./inquiry { Refusal }
@@ -38,7 +38,7 @@ pub fn show(edit app: App) {
     margins = (max(columns - max_columns, 0) / 2, max(rows - max_rows, 0) / 2)
     ui.column(height: :fill, padding: margins, () => {
       current_screen(edit app)
-      if ui.is_pressed(:char('q'), help: "quit") {
+      if app.screen is not :confirming_trial and ui.is_pressed(:char('q'), help: "quit") {
         if app.is_mid_case() { app.is_confirming_quit = true } else { ui.quit() }
       }
 
@@ -65,6 +65,7 @@ fn current_screen(edit app: App) {
     :exchange(person, said) => talk_view.exchange(edit app, person, said)
     :notebook => notebook_view.show(edit app)
     :summons => summons_view.show(edit app)
+    :confirming_trial => summons_view.confirm_trial(edit app)
     :night => pages.night(edit app)
     :trial(_) => trial_view.show(edit app)
     :solution => pages.solution(edit app)

@@ -17,7 +17,8 @@ const playthrough: List<(Text, Text)> = [
   ("ss" + "d".repeat(59) + "w".repeat(4), "all that Ralph knows"),
   ("\x1b", "enter talk"),
   ("c\rj\rjjjjjj\r", "Summoned: Agnes, Cuthbert, Ralph"),
-  ("t" + " ".repeat(50), "I N N O C E N T"),
+  ("t", "Begin the trial?"),
+  ("y" + " ".repeat(50), "I N N O C E N T"),
 ]
 
 // Plays the program's output on `screen`, which is a terminal emulator, until that shows `text`.
