@@ -79,6 +79,11 @@ pub type App {
     @inquiry.summoned == old @inquiry.summoned
   }
 
+  // There's one way into the courtroom, and `begin_trial` requires that the question is up.
+  claim every method except [begin_trial] {
+    if @screen is :trial(_) { old @screen is :trial(_) }
+  }
+
 spec fn is_continuation(before: Inquiry, after: Inquiry) -> Bool {
   (was, now) = (before.daylight, after.daylight)
   after.case == before.case
@@ -194,6 +199,8 @@ pub fn App.end_night(edit self) {
 
 pub fn App.propose_trial(edit self) {
   proved require @screen is :summons
+
+  claim identical(self, App { ..old self, screen: :confirming_trial })
 
   @screen = :confirming_trial
 }

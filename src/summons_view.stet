@@ -29,8 +29,12 @@ pub fn show(edit app: App) {
 
   verb = if app.inquiry.summoned.has(app.witness) { "dismiss" } else { "summon" }
   if look.is_going_on(verb) { app.toggle_summons(app.witness) }
-  if ui.is_pressed(:char('n'), help: "notebook") { app.open(:notebook) }
-  if ui.is_pressed(:char('t'), help: "begin the trial") { app.propose_trial() }
+  if ui.is_pressed(:char('n'), help: "notebook") {
+    app.open(:notebook)
+  } else if ui.is_pressed(:char('t'), help: "begin the trial") {
+    app.propose_trial()
+  }
+
   if not app.is_day_of_trial
       and (ui.is_pressed(:escape, help: "close") or ui.is_pressed(:char('c'))) {
     app.go_outside()
@@ -87,6 +91,10 @@ fn details(inquiry: Inquiry, person: Person) {
 // This takes the place of the list, whose forecast would say how the trial will go.
 pub fn confirm_trial(edit app: App) {
   proved require app.screen is :confirming_trial
+
+  // Whatever the answer, only the screen changes.
+  claim app.screen is :confirming_trial | :summons | :trial(_)
+  claim identical(app.inquiry, old app.inquiry) and app.witness == old app.witness
 
   look.page("Begin the trial?", () => stakes(app.inquiry))
   if ui.is_pressed(:char('y'), help: "begin the trial") { app.begin_trial() }

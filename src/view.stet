@@ -28,6 +28,17 @@ table refusal_text(refusal: Refusal) -> Str {
 
 // This runs again after every key, so the state may change only inside a handler.
 pub fn show(edit app: App) {
+  // The trial begins only when the question is up and is answered with `y`.
+  claim before App.begin_trial(_) {
+    (old app).screen is :confirming_trial and last ui.is_pressed(:char('y')) returned true
+  }
+
+  // While the question is up, no key changes the clock, the purse, the notebook, the witnesses or
+  // where the advocate stands.
+  claim if (old app).screen is :confirming_trial {
+    identical(app.inquiry, old app.inquiry) and app.witness == old app.witness
+  }
+
   // A refusal is shown until the next key.
   ui.intercept_keys(_ => {
     app.refusal = none
