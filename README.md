@@ -38,6 +38,7 @@ The judge and the trial:
 - The pig is convicted exactly when an accusation is accepted, and found innocent exactly when every accusation that was heard is defeated. Otherwise the verdict is "not proven".
 - The court hears every statement of the monks and the witnesses, and nobody else's. The order of the witnesses never changes the verdict.
 - The trial that the courtroom holds is that hearing, of your case and just the witnesses whom you summoned. Its scenes swear the monks, then those witnesses in order, and nobody else. When it draws a verdict, the heading is that hearing's.
+- The trial begins only when "Begin the trial?" is up and you press `y`. Putting the question changes only the screen, and while it's up no key changes the clock, your pennies, your notebook, your witnesses, where you stand or who is selected.
 
 Conversations:
 - The answer to a question or a jug of ale comes from the person whom you greeted, and the notebook takes down just the words that they tell you.
@@ -72,6 +73,7 @@ For every input:
 On drawn cases and on examples:
 - What the screens print, apart from the verdict's heading: the testimony, what the judge says aloud and his marks, the words of an answer, the work that people are described at, who shows on the map, and the solution.
 - That no text is cut off at 80 by 24, and that the caption under the map names every lead.
+- That `t` puts the question, what it says, that all of it can be read at 80 by 24 and at 70 by 20, that `n` and Esc go back to the list, and that other keys leave it up.
 - That the notebook has no lead but those that people gave you, and the statements that their words lead back to.
 - That the notebook and the list of witnesses show the proved forecast, and that no screen before the trial prints words that you haven't heard.
 - That each key does what it should, that the courtroom pages through every scene, and that a retry starts the same case afresh.
