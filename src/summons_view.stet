@@ -1,4 +1,4 @@
-// The list of villagers, from which the witnesses are chosen and the question that comes before
+// The list of villagers, from which the witnesses are chosen, and the question that comes before
 // the trial.
 import extra/term_ui as ui
 import extra/tui { Run, Style }
