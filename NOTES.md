@@ -16,6 +16,9 @@
 13. I meet someone only by standing beside them, before dusk.
 14. The trial begins only when I've been asked and have answered `y`.
 15. Being asked, and saying no, changes nothing: not the clock, my pennies, my notebook, my witnesses or where I stand.
+16. A journey ends at just the time and place that its row showed. It goes only where I could have walked, at a walker's pace, and no walk by hand gets me to that person sooner.
+17. Looking at "Where to?", a refused journey and saying no to bed cost nothing, and tell me nothing of what anyone has to say beyond my notebook.
+18. I go to bed early only when I've been asked and have answered `y`.
 
 ## Other rules
 - There are two monks and three charges, which may all come from one of them. Both always testify, can be questioned like anyone else, and can't be summoned.
@@ -28,9 +31,17 @@
 - In conversation, a claim is contradicted by just those statements that the judge would count as challenges to it, if everyone testified. A denial and the statement that it denies challenge each other. An ordinary reply challenges one way only.
 - Someone who is asked about a claim tells the claim itself if it's theirs, and each of their own challenges to it, leaving out what I've heard. They name the people they know of whose challenges aren't in my notebook yet.
 - They end with "There was somebody contradicting" if a challenge is left that isn't in my notebook, "Nobody else contradicts" if every challenge is there as a statement or a lead, and "Nobody contradicts" if nothing in the case challenges the claim.
+- A question about someone's own claim, once I've heard it, reads "You ask Cuthbert who disputes the claim that …". One about another's claim names whose it is.
 - The same question can't be put to the same person twice. A refused question, the notebook and a summons take no time.
 - A person shows on the map when they're near, have been met, or have a lead pointing to them.
 - The caption under the map lists who is in sight and every lead, except beside someone or where the day begins. If it needs more room, the map gives up rows and scrolls.
+- "Where to?" lists just the people who show on the map. A row gives the person, the place where I'd find them, the time at which I'd arrive ("now" if I'm beside them) and any lead. If I couldn't arrive before 18:00, it says "not today" for the place and time, and the journey is refused.
+- Those whom I can reach come first. Within each group, leads come first, then the earliest arrival, then the alphabet, with monks under their own names. "Go to bed" is always last.
+- From the map, the list opens with its first row selected. From the notebook, it opens with the selected claim's or lead's speaker selected, or is refused if they aren't listed. Either way, Esc goes to the map. On the morning of the trial there is no list.
+- A journey is the quickest that steps and waiting allow, and among equally quick ones it's always the same. Each step goes around people where they are when it begins, and I may wait for someone who is in the way to leave at noon. If I can't catch someone before 12:00, I make straight for their afternoon place, and wait there if I'm early.
+- A journey opens the conversation as a greeting does, and I meet nobody whom I pass.
+- Footprints show the way of my last journey until I next move or sleep. Choosing someone whom I needn't take a step to reach leaves them as they are. They cover nobody who shows on the map, and leave no gap that would give away someone who doesn't.
+- "Go to bed" asks first, and gives the rest of today's daylight in the trial question's words for time. On day 3 it adds that the trial comes next. `y` sets the clock to 18:00, and night falls. `n` or Esc goes back to the list, and no other key of the game does anything, not even `q`.
 - The trial may begin early. After the third night it's all that is left, though the witnesses can still be changed.
 - "Begin the trial?" is always asked, even on the morning of the trial. It names the witnesses in the order in which they'll be sworn, or says that nobody is summoned, and counts any empty places. It says nothing of how the trial will go, so the list and its forecast are hidden while it's up.
 - The question gives the daylight that would be given up, in hours and minutes: the rest of today until 18:00, and 12 hours for each later day. A part that is zero is left out, and on the morning of the trial so is the whole sentence.
