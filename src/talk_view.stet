@@ -69,6 +69,8 @@ fn answer_page(inquiry: Inquiry, person: Person, topic: Size, answer: Answer) {
   ui.text(
     if answer.told.has(topic) {
       "You ask what {person.called} has to say about {asked.script.subject}."
+    } else if asked.speaker == person {
+      "You ask {person.called} who disputes the claim that {asked.script.gist}."
     } else {
       "You ask about {asked.speaker.called}'s claim that {asked.script.gist}."
     }

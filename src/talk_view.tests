@@ -78,6 +78,20 @@ fn after_ale_with(person: Person, number: cases.CaseNumber) -> Player {
   player
 }
 
+test "someone is asked who disputes their own claim, and others are asked about it by name" {
+  var player = with_cuthbert()
+  expect player.ask_about("eating the cabbages")
+    .contains("You ask about Brother Bede's claim that the pig was seen eating the cabbages.")
+  _ = player.press("\r")
+  expect player.ask_about("nearly blind")
+    .contains("You ask Cuthbert who disputes the claim that Brother Bede is nearly blind.")
+  player.leave_for(:bede)
+  expect player.ask_about("eating the cabbages")
+    .contains("You ask Brother Bede who disputes the claim that the pig was seen eating")
+  _ = player.press("\r")
+  expect player.ask_about("nearly blind").contains("You ask about Cuthbert's claim that")
+}
+
 // In case 196, Brother Odo brings all three charges, and Brother Bede has no statement at all.
 test "a monk who knows nothing says so over his ale" {
   var player = after_ale_with(:bede, 196)
@@ -145,6 +159,10 @@ fn Player.expect_true_answer(edit self, person: Person, topic: Size) {
   before = @app.inquiry.notebook
   answer = @ask(topic)
   after = @app.inquiry.notebook
+
+  expect not answer.contains("You ask about {person.called}'s claim")
+  expect answer.contains("You ask {person.called} who disputes the claim that")
+    == (statements[topic].speaker == person and before.heard.has(topic))
 
   for id, statement in statements {
     is_theirs = statement.speaker == person and (id == topic or challenges.has(id))
