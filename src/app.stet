@@ -14,6 +14,8 @@ pub type Screen =
   | charges
   | help
   | village
+  | destinations
+  | confirming_bed
   | topics(Person)
   | exchange(Person, Exchange)
   | notebook
@@ -66,7 +68,7 @@ pub type App {
     }
   }
 
-  claim if @screen is :village { not @inquiry.daylight.is_dark() }
+  claim if @screen is :village | :destinations | :confirming_bed { not @inquiry.daylight.is_dark() }
   claim if @screen is :night { @inquiry.daylight.is_dark() }
   claim if @is_day_of_trial { @inquiry.daylight.day == 3 and @inquiry.daylight.is_dark() }
 
@@ -106,6 +108,9 @@ pub fn App.is_mid_case(self) -> Bool {
     else => true
   }
 }
+
+// Whether a question is up that has to be answered before any other key works.
+pub fn App.is_awaiting_answer(self) -> Bool { @screen is :confirming_trial | :confirming_bed }
 
 pub fn App.open(edit self, page: Page) { @screen = page }
 
@@ -188,6 +193,31 @@ pub fn App.toggle_summons(edit self, person: Person) {
 
   if @inquiry.summoned.has(person) { return @inquiry.dismiss(person) }
   @inquiry.summon(person) catch refusal { @refuse(refusal) }
+}
+
+pub fn App.list_destinations(edit self) {
+  proved require not @inquiry.daylight.is_dark()
+
+  @screen = :destinations
+}
+
+pub fn App.propose_bed(edit self) {
+  proved require @screen is :destinations
+
+  @screen = :confirming_bed
+}
+
+pub fn App.stay_up(edit self) {
+  proved require @screen is :confirming_bed
+
+  @screen = :destinations
+}
+
+pub fn App.go_to_bed(edit self) {
+  proved require @screen is :confirming_bed
+
+  @inquiry.go_to_bed()
+  @screen = :night
 }
 
 pub fn App.end_night(edit self) {

@@ -53,6 +53,14 @@ pub fn Daylight.spend(edit self, effort: Effort) -> Bool {
   true
 }
 
+pub fn Daylight.give_up_today(edit self) {
+  proved require not @is_dark()
+
+  claim @day == old @day and @minute == 18 * 60
+
+  @minute = dusk
+}
+
 // Returns false on the last day, since the next morning is the trial.
 pub fn Daylight.sleep(edit self) -> Bool {
   claim result == (old @day < 3)
@@ -63,17 +71,28 @@ pub fn Daylight.sleep(edit self) -> Bool {
   true
 }
 
-// The rest of today until dusk, and all of each later day. A talk that ran past dusk isn't taken
-// out of tomorrow.
+// A talk that ran past dusk isn't taken out of tomorrow.
+pub fn Daylight.minutes_left_today(self) -> Size {
+  claim result == if @minute < 18 * 60 { 18 * 60 - @minute } else { 0 }
+
+  if @is_dark() { 0 } else { dusk - @minute }
+}
+
+// The rest of today until dusk, and all of each later day.
 pub fn Daylight.minutes_left(self) -> Size {
   claim result == (3 - @day) * 12 * 60 + if @minute < 18 * 60 { 18 * 60 - @minute } else { 0 }
   claim (result == 0) == (@day == 3 and @is_dark())
 
-  today = if @is_dark() { 0 } else { dusk - @minute }
-  today + (day_count - @day) * (dusk - dawn)
+  @minutes_left_today() + (day_count - @day) * (dusk - dawn)
 }
 
 pub fn Daylight.time_of_day(self) -> Text { "{@minute / 60}:{(@minute % 60).zero_pad(2)}" }
+
+pub fn hours_and_minutes(total: Size) -> Text {
+  hours = (total / 60).with_noun("hour", "hours")
+  minutes = (total % 60).with_noun("minute", "minutes")
+  if total < 60 { minutes } else if total % 60 == 0 { hours } else { "{hours} and {minutes}" }
+}
 
 test "a day has room for 360 steps, and there are three days" {
   var daylight = Daylight.new(), steps = 0

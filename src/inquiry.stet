@@ -162,6 +162,15 @@ pub fn Inquiry.people_to_find(self) -> List<Person> {
   Person.all.filter(person => leads.any(id => @case.statements[id].speaker == person))
 }
 
+pub fn Inquiry.go_to_bed(edit self) {
+  proved require not @daylight.is_dark()
+
+  claim @daylight.day == old @daylight.day and @daylight.minute == 18 * 60
+  claim identical(self, Inquiry { ..old self, daylight: @daylight })
+
+  @daylight.give_up_today()
+}
+
 // Returns false if the three days are over.
 pub fn Inquiry.sleep(edit self) -> Bool {
   claim result == (old @daylight.day < 3)

@@ -24,6 +24,14 @@ test "Ctrl-C isn't a success" {
   expect main() == 130
 }
 
+test "Ctrl-C works while the game asks whether to go to bed" {
+  run_as_written()
+  Stdin.after(1s, "\r\rg\r")
+  Stdin.after(2s, "\x03")
+  expect main() == 130 and Terminal.mode is :normal
+  expect Stdout.out.contains("today.")
+}
+
 test "Ctrl-C works while the game asks whether to begin the trial" {
   run_as_written()
   Stdin.after(1s, "\r\rct")

@@ -27,6 +27,20 @@ pub fn Player.press(edit self, keys: Str) -> Text {
 // Goes from the title page to the first morning.
 pub fn Player.begin(edit self) { _ = @press("\r\r") }
 
+pub fn on_the_first_morning(number: CaseNumber = 9) -> Player {
+  var player = Player(number)
+  player.begin()
+  player
+}
+
+// All but Esc.
+pub fn every_key() -> List<Text> {
+  var keys: List<Text> = ["\r", "\t", "\x7f"]
+  for code in ["A", "B", "C", "D", "H", "F", "Z", "5~", "6~"] { keys.push("\x1b[{code}") }
+  for byte in 32..127 { keys.push("{Char(u8(byte))}") }
+  keys
+}
+
 table key_for(direction: Direction) -> Str {
   :north => "w"
   :south => "s"
@@ -66,6 +80,14 @@ pub fn Player.meet(edit self, villagers: [Person]) {
   for person in villagers {
     @hurry_to(person)
     _ = @press("\x1b")
+  }
+}
+
+// Walks back and forth, and sleeps at night, until this time or the morning of the trial.
+pub fn Player.idle_until(edit self, day: Int, hour: Int, minute: Int) {
+  while (@app.inquiry.daylight.day, @app.inquiry.daylight.minute) < (day, hour * 60 + minute) {
+    @app.walk(if @app.inquiry.spot.x % 2 == 0 { :west } else { :east })
+    if @app.screen is :night { @app.end_night() }
   }
 }
 

@@ -5,6 +5,7 @@ import extra/tui { Run, Style }
 import ./app { App }
 import ./cases
 import ./court
+import ./daylight
 import ./inquiry { Inquiry }
 import ./look
 import ./notebook_view
@@ -110,7 +111,7 @@ fn stakes(inquiry: Inquiry) {
   if empty_places(cases.max_witnesses - inquiry.summoned.size) is some(words) { ui.text(words) }
   left = inquiry.daylight.minutes_left()
   if left > 0 {
-    ui.text("You would give up {hours_and_minutes(left)} of daylight.")
+    ui.text("You would give up {daylight.hours_and_minutes(left)} of daylight.")
   }
 }
 
@@ -119,10 +120,4 @@ table empty_places(count: Int) -> Str? {
   2    => "Two places are empty."
   3    => "All three places are empty."
   else => none
-}
-
-fn hours_and_minutes(total: Size) -> Text {
-  hours = (total / 60).with_noun("hour", "hours")
-  minutes = (total % 60).with_noun("minute", "minutes")
-  if total < 60 { minutes } else if total % 60 == 0 { hours } else { "{hours} and {minutes}" }
 }

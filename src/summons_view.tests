@@ -1,21 +1,7 @@
 import ./cases { CaseNumber }
-import ./player { Player }
+import ./player { Player, every_key, on_the_first_morning }
 
 const down = "\x1b[B"
-
-fn on_the_first_morning(number: CaseNumber = 9) -> Player {
-  var player = Player(number)
-  player.begin()
-  player
-}
-
-// Walks back and forth, and sleeps at night, until this time or the morning of the trial.
-fn Player.idle_until(edit self, day: Int, hour: Int, minute: Int) {
-  while (@app.inquiry.daylight.day, @app.inquiry.daylight.minute) < (day, hour * 60 + minute) {
-    @app.walk(if @app.inquiry.spot.x % 2 == 0 { :west } else { :east })
-    if @app.screen is :night { @app.end_night() }
-  }
-}
 
 // Every word on the screen, so that a test also shows what the question leaves unsaid.
 fn question(stakes: Str) -> Text {
@@ -51,10 +37,7 @@ test "no key but y, n and Esc does anything while the question is up" {
   player.meet([:agnes])
   asked = player.press("ct")
   before = player.app
-  var keys: List<Text> = ["\r", "\t", "\x7f"]
-  for code in ["A", "B", "C", "D", "H", "F", "Z", "5~", "6~"] { keys.push("\x1b[{code}") }
-  for byte in 32..127 { keys.push("{Char(u8(byte))}") }
-  for key in keys.filter(key => key != "y" and key != "n") {
+  for key in every_key().filter(key => key != "y" and key != "n") {
     expect player.press(key) == asked and player.app == before and not player.session.has_quit()
   }
 }

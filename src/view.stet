@@ -1,6 +1,7 @@
 // Chooses the screen to show, and handles the keys that the screens share.
 import extra/term_ui as ui
 import ./app { App }
+import ./destinations_view
 import ./inquiry { Refusal }
 import ./look
 import ./notebook_view
@@ -49,7 +50,7 @@ pub fn show(edit app: App) {
     margins = (max(columns - max_columns, 0) / 2, max(rows - max_rows, 0) / 2)
     ui.column(height: :fill, padding: margins, () => {
       current_screen(edit app)
-      if app.screen is not :confirming_trial and ui.is_pressed(:char('q'), help: "quit") {
+      if not app.is_awaiting_answer() and ui.is_pressed(:char('q'), help: "quit") {
         if app.is_mid_case() { app.is_confirming_quit = true } else { ui.quit() }
       }
 
@@ -72,6 +73,8 @@ fn current_screen(edit app: App) {
     :charges => pages.charges(edit app)
     :help => pages.help(edit app)
     :village => village_view.show(edit app)
+    :destinations => destinations_view.show(edit app)
+    :confirming_bed => destinations_view.confirm_bed(edit app)
     :topics(person) => talk_view.topics(edit app, person)
     :exchange(person, said) => talk_view.exchange(edit app, person, said)
     :notebook => notebook_view.show(edit app)

@@ -53,6 +53,7 @@ pub fn show(edit app: App) {
   }
 
   if app.inquiry.neighbor() is some(person) and look.is_going_on("talk") { app.greet(person) }
+  if ui.is_pressed(:char('g'), help: "go to") { app.list_destinations() }
   if ui.is_pressed(:char('n'), help: "notebook") { app.open(:notebook) }
   if ui.is_pressed(:char('c'), help: "choose witnesses") { app.open(:summons) }
   if ui.is_pressed(:char('?'), help: "help") { app.open(:help) }
