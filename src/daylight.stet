@@ -36,10 +36,16 @@ pub fn Daylight.is_dark(self) -> Bool {
 
 pub fn Daylight.is_last_day(self) -> Bool { @day == day_count }
 
+pub fn shift_at(minute: Int) -> Shift {
+  claim (result is :morning) == (minute < 12 * 60)
+
+  if minute < noon { :morning } else { :afternoon }
+}
+
 pub fn Daylight.shift(self) -> Shift {
   claim (result is :morning) == (@minute < 12 * 60)
 
-  if @minute < noon { :morning } else { :afternoon }
+  shift_at(@minute)
 }
 
 // Returns false if it's too late to begin. Whatever is begun before dusk may be finished.
