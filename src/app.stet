@@ -1,6 +1,7 @@
 // The state of the interface, and how the player moves between screens. This module knows nothing
 // about drawing or keys.
 import ./cases { CaseNumber }
+import ./destinations { Destination }
 import ./inquiry { Inquiry, Refusal }
 import ./notebook { Answer }
 import ./people { Person }
@@ -35,6 +36,8 @@ pub type App {
   pub topic: Size = 0,
   // The villager who is selected in the list of witnesses.
   pub witness: Person = :agnes,
+  // The row that's selected in "Where to?".
+  pub destination: Destination = :bed,
   pub readonly is_day_of_trial: Bool = false,
   // Why the last key did nothing.
   pub refusal: Refusal? = none,
@@ -198,6 +201,7 @@ pub fn App.toggle_summons(edit self, person: Person) {
 pub fn App.list_destinations(edit self) {
   proved require not @inquiry.daylight.is_dark()
 
+  @destination = destinations.choices(destinations.rows(@inquiry))[0]
   @screen = :destinations
 }
 

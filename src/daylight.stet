@@ -92,7 +92,9 @@ pub fn Daylight.minutes_left(self) -> Size {
   @minutes_left_today() + (day_count - @day) * (dusk - dawn)
 }
 
-pub fn Daylight.time_of_day(self) -> Text { "{@minute / 60}:{(@minute % 60).zero_pad(2)}" }
+pub fn Daylight.time_of_day(self) -> Text { clock_time(@minute) }
+
+pub fn clock_time(minute: Int) -> Text { "{minute / 60}:{(minute % 60).zero_pad(2)}" }
 
 pub fn hours_and_minutes(total: Size) -> Text {
   hours = (total / 60).with_noun("hour", "hours")

@@ -1,7 +1,10 @@
 // "Where to?", and the question that comes before going to bed.
 import extra/term_ui as ui
+import extra/tui { Style }
 import ./app { App }
 import ./daylight
+import ./destinations { Destination, Row }
+import ./journeys { Journey }
 import ./look
 import ./village_view
 
@@ -12,11 +15,31 @@ pub fn show(edit app: App) {
   ui.column(height: :fill, padding: (1, 1), () => {
     ui.label("Where to?", style: look.gold)
     ui.separator()
-    _ = ui.list("destinations", 1, 0, _ => ui.label("Go to bed"))
+    rows = destinations.rows(app.inquiry)
+    choices = destinations.choices(rows)
+    app.destination = look.choose("destinations", choices, app.destination, to => {
+      line(rows, to, app.inquiry.daylight.minute)
+    })
   })
 
-  if look.is_going_on("go") { app.propose_bed() }
+  if look.is_going_on("go") and app.destination is :bed { app.propose_bed() }
   if ui.is_pressed(:escape, help: "close") { app.go_outside() }
+}
+
+fn line(rows: [Row], destination: Destination, now: Int) {
+  :person(person) = destination else return ui.label("Go to bed")
+  row = rows.first_where(each => each.person == person) else panic("every choice has a row")
+  words = if row.journey is some(journey) { place_and_time(journey, now) } else { "not today" }
+  style = if row.has_lead { look.lead } else { Style {} }
+  ui.label(
+    person.called.pad_end(16) + words.pad_end(20) + if row.has_lead { "a lead" } else { "" },
+    style: Style { ..style, dim: row.journey is none },
+  )
+}
+
+fn place_and_time(journey: Journey, now: Int) -> Text {
+  time = if journey.arrival == now { "now" } else { daylight.clock_time(journey.arrival) }
+  journey.post.place.pad_end(12) + time.pad_start(5)
 }
 
 pub fn confirm_bed(edit app: App) {

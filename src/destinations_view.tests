@@ -1,4 +1,5 @@
 import ./cases { CaseNumber }
+import ./people { Person }
 import ./player { Player, every_key, on_the_first_morning }
 import ./village
 
@@ -7,6 +8,109 @@ const choose_bed = "g\x1b[F\r"
 
 // Every word on the screen, so that a test also shows what the question leaves unsaid.
 fn question(stakes: Str) -> Text { "Go to bed? {stakes} y go to bed n go back escape go back" }
+
+// Types the keys, and returns the words in each row of the list.
+fn Player.rows(edit self, keys: Str = "") -> List<Text> {
+  lines = @press(keys).lines().map(line => line.words().list().join(" "))
+  heading = lines.find("Where to?") else panic("the list isn't up")
+  last = lines.find("Go to bed") else panic("bed is always listed")
+  copy lines[heading + 2..=last]
+}
+
+// On the second day, at the start, with all twelve met and no leads.
+fn knowing_everyone(number: CaseNumber, hour: Int, minute: Int) -> Player {
+  var player = on_the_first_morning(number)
+  player.meet([:bede, :odo, :agnes, :hawise, :thurstan, :cuthbert])
+  player.meet([:edith, :joan, :maud, :ralph, :gilbert, :wat])
+  _ = player.press("{choose_bed}y\r")
+  player.idle_until(2, hour, minute)
+  expect player.app.inquiry.met.size == 12 and player.app.inquiry.spot == village.lodging
+  player
+}
+
+test "strangers are listed only while they're in sight" {
+  var player = on_the_first_morning()
+  expect player.rows("g") == ["Go to bed"]
+  expect player.rows("\x1b" + "\x1b[D".repeat(4) + "g")
+    == ["Brother Bede garden 6:24", "Cuthbert forge 6:34", "Go to bed"]
+  expect player.rows("\x1bddddg") == ["Go to bed"]
+}
+
+test "the list opens at its first row, and the selection moves as in other lists" {
+  var player = on_the_first_morning()
+  (down, up) = each(("\x1b[B", "\x1b[A"), ("j", "k"), ("s", "w"))
+  expect player.selection("aaaag") == "Brother Bede garden 6:24"
+  expect player.selection(up) == "Brother Bede garden 6:24"
+  expect player.selection(down) == "Cuthbert forge 6:34"
+  expect player.selection(down.repeat(2)) == "Go to bed"
+  expect player.selection(up) == "Cuthbert forge 6:34"
+  expect player.selection("\x1bg") == "Brother Bede garden 6:24"
+}
+
+test "a row gives the afternoon's place for someone who can't be caught before noon" (
+  number: CaseNumber,
+) {
+  var player = knowing_everyone(number, 10, 40)
+  rows = player.rows("g")
+  expect rows.has("Ralph sheepfold 11:58") and rows.has("Maud church 12:00")
+  expect player.rows("\x1badg").has("Ralph ford 12:00")
+}
+
+test "the earliest arrival comes first, and then the alphabet" (number: CaseNumber) {
+  var player = knowing_everyone(number, 11, 20)
+  expect player.rows("g") == [
+    "Brother Bede garden 11:44",
+    "Edith pond 11:48",
+    "Cuthbert forge 11:54",
+    "Joan garden 12:00",
+    "Maud church 12:00",
+    "Brother Odo barn 12:00",
+    "Thurstan forge 12:00",
+    "Wat pond 12:00",
+    "Gilbert bridge 12:04",
+    "Agnes mill 12:18",
+    "Ralph ford 12:18",
+    "Hawise alehouse 12:24",
+    "Go to bed",
+  ]
+}
+
+test "those who can't be reached before dusk come last" (number: CaseNumber) {
+  var player = knowing_everyone(number, 17, 40)
+  too_far = [Person.agnes, :bede, :cuthbert, :gilbert, :hawise, :joan, :maud, :odo, :ralph, :wat]
+  rows = player.rows("g")
+  expect rows[..2] == ["Edith church 17:58", "Thurstan forge 17:58"]
+  expect rows[2..] == too_far.map(person => "{person.called} not today") + ["Go to bed"]
+}
+
+// In case 9, Cuthbert's answer about the marrow gives a lead to Ralph.
+fn Player.ask_about_the_marrow(edit self) {
+  statements = @app.inquiry.case.statements
+  charge = statements.find_where(each => each.is_accusation and each.script.subject == "the marrow")
+  _ = @ask(charge else panic("that's one of the charges"))
+  _ = @press("\r")
+}
+
+test "a lead comes first in its group, but not before anyone who can be reached" {
+  var player = knowing_everyone(9, 6, 0)
+  player.hurry_to(:cuthbert)
+  player.ask_about_the_marrow()
+  expect player.rows("\x1bg")[..2] == ["Ralph sheepfold 8:56 a lead", "Cuthbert forge now"]
+  _ = player.press("\x1b{choose_bed}y\r")
+  player.idle_until(3, 17, 40)
+  expect player.rows("g")[..4]
+    == ["Edith church 17:58", "Thurstan forge 17:58", "Ralph not today a lead", "Agnes not today"]
+}
+
+test "every row can be reached and read, even at 70 by 20" {
+  var player = knowing_everyone(9, 11, 20)
+  rows = player.rows("g")
+  player.session.resize(each((80, 24), (70, 20)))
+  for row in rows {
+    expect player.selection() == row
+    _ = player.press("j")
+  }
+}
 
 test "g opens the list, and Esc goes back to the map" {
   var player = on_the_first_morning()

@@ -4,6 +4,7 @@ part inquiry_lemmas
 import ./cases { Case }
 import ./court { Hearing }
 import ./daylight { Daylight }
+import ./journeys { Ways }
 import ./judge
 import ./notebook { Answer, Notebook }
 import ./people { Person }
@@ -170,6 +171,16 @@ pub fn Inquiry.go_to_bed(edit self) {
 
   @daylight.give_up_today()
 }
+
+// Those who are in sight, have been met, or have a lead to them.
+pub fn Inquiry.people_on_map(self) -> List<Person> {
+  leads = @people_to_find()
+  Person.all.filter(person => {
+    leads.has(person) or @met.has(person) or @spot.can_see(@post_of(person).spot)
+  })
+}
+
+pub fn Inquiry.ways(self) -> Ways { Ways.new(@spot, @daylight) }
 
 // Returns false if the three days are over.
 pub fn Inquiry.sleep(edit self) -> Bool {

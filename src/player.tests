@@ -1,5 +1,6 @@
 // Plays the game with no terminal, for the tests of the screens.
 import extra/term_ui as ui
+import extra/tui
 import ./app { App }
 import ./cases { CaseNumber }
 import ./people { Person }
@@ -13,10 +14,14 @@ pub fn Player.new(number: CaseNumber, size: (Int, Int) = (80, 24)) -> Player {
   Player { app: App.new(number), session: ui.Session.new(size) }
 }
 
+fn Player.render(edit self) -> tui.Frame {
+  @session.render((edit provider) => with ui.View = edit provider { view.show(edit @app) })
+}
+
 // Types the keys, and returns the text on the screen afterward.
 pub fn Player.press(edit self, keys: Str) -> Text {
   @session.send_keys(keys, uses_alt: false)
-  frame = @session.render((edit provider) => with ui.View = edit provider { view.show(edit @app) })
+  frame = @render()
   screen = frame.text()
 
   // An ellipsis marks text that had no room, and 80 by 24 has to be enough for every screen.
@@ -93,6 +98,12 @@ pub fn Player.idle_until(edit self, day: Int, hour: Int, minute: Int) {
 
 // Types the keys, and returns the text on the screen with its lines unwrapped.
 pub fn Player.read(edit self, keys: Str = "") -> Text { @press(keys).words().list().join(" ") }
+
+// Types the keys, and returns the words in the row that's then highlighted.
+pub fn Player.selection(edit self, keys: Str = "") -> Text {
+  _ = @press(keys)
+  ui.highlighted_text(@render()).words().list().join(" ")
+}
 
 // From the list of claims, asks about this one. Returns the answer, with its lines unwrapped.
 pub fn Player.ask(edit self, topic: Size) -> Text {

@@ -126,13 +126,11 @@ fn first_shown(center: Int, room: Size, whole: Size) -> Int {
 fn figures(inquiry: Inquiry) -> List<(Spot, Text, Style)> {
   var found: List<(Spot, Text, Style)> = [(village.pig_spot, "P", look.pink)]
   leads = inquiry.people_to_find()
-  for person in Person.all {
+  for person in inquiry.people_on_map() {
     spot = inquiry.post_of(person).spot
     has_lead = leads.has(person)
-    if has_lead or inquiry.met.has(person) or inquiry.spot.can_see(spot) {
-      color: Color = if has_lead { :yellow } else if person.is_monk { :magenta } else { :cyan }
-      found.push((spot, person.initial, Style { color, bold: true, reverse: true }))
-    }
+    color: Color = if has_lead { :yellow } else if person.is_monk { :magenta } else { :cyan }
+    found.push((spot, person.initial, Style { color, bold: true, reverse: true }))
   }
 
   found + [(inquiry.spot, "@", Style { bold: true, reverse: true })]
