@@ -205,6 +205,13 @@ pub fn App.list_destinations(edit self) {
   @screen = :destinations
 }
 
+pub fn App.travel(edit self, person: Person) {
+  proved require @screen is :destinations
+
+  @inquiry.travel(person) catch refusal { return @refuse(refusal) }
+  @greet(person)
+}
+
 pub fn App.propose_bed(edit self) {
   proved require @screen is :destinations
 

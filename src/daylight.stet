@@ -59,12 +59,12 @@ pub fn Daylight.spend(edit self, effort: Effort) -> Bool {
   true
 }
 
-pub fn Daylight.give_up_today(edit self) {
-  proved require not @is_dark()
+pub fn Daylight.pass_until(edit self, minute: Int) {
+  proved require @minute <= minute <= 18 * 60
 
-  claim @day == old @day and @minute == 18 * 60
+  claim @day == old @day and @minute == minute
 
-  @minute = dusk
+  @minute = minute
 }
 
 // Returns false on the last day, since the next morning is the trial.

@@ -22,7 +22,13 @@ pub fn show(edit app: App) {
     })
   })
 
-  if look.is_going_on("go") and app.destination is :bed { app.propose_bed() }
+  if look.is_going_on("go") {
+    match app.destination {
+      :person(person) => app.travel(person)
+      :bed => app.propose_bed()
+    }
+  }
+
   if ui.is_pressed(:escape, help: "close") { app.go_outside() }
 }
 

@@ -102,6 +102,85 @@ test "a lead comes first in its group, but not before anyone who can be reached"
     == ["Edith church 17:58", "Thurstan forge 17:58", "Ralph not today a lead", "Agnes not today"]
 }
 
+// From the list, selects this person's row and presses Enter.
+fn Player.go_to(edit self, person: Person) -> Text {
+  row = @rows().find_where(words => words.starts_with(person.called)) else panic("not listed")
+  @read("\x1b[H" + "j".repeat(row) + "\r")
+}
+
+test "Enter goes to someone at once, and opens the conversation" {
+  var player = on_the_first_morning()
+  screen = player.read("aaaag\x1b[B" + each("\r", " "))
+  expect screen.contains("Day 1 of 3, 6:34 4 pennies")
+  expect screen.contains("Cuthbert the smith is hitting something")
+  expect player.press("\x1b").contains("C@")
+}
+
+test "a lead can be followed, and nobody is met on the way" {
+  var player = on_the_first_morning()
+  _ = player.press("aaaagj\r")
+  player.ask_about_the_marrow()
+  expect player.rows("\x1bg") == ["Ralph sheepfold 8:56 a lead", "Cuthbert forge now", "Go to bed"]
+  screen = player.go_to(:cuthbert)
+  expect screen.contains("Day 1 of 3, 7:04") and screen.contains("all that Cuthbert knows")
+  expect player.selection("\x1bg\r").contains("Ralph has something to say ◄ ask this")
+  expect player.press("").contains("Day 1 of 3, 8:56")
+  expect player.press("\x1bc").count("not met") == 8
+  expect player.app.inquiry.met == Set.of([Person.cuthbert, :ralph])
+}
+
+test "someone who is waited for is found at their afternoon work" (number: CaseNumber) {
+  var player = knowing_everyone(number, 10, 40)
+  _ = player.press("g")
+  screen = player.go_to(:maud)
+  expect screen.contains("Day 2 of 3, 12:00") and screen.contains("is delivering candles")
+}
+
+test "a journey that would end at dusk is refused, and one just before it leaves a question" (
+  number: CaseNumber,
+) {
+  var player = knowing_everyone(number, 17, 40)
+  rows = player.rows("g")
+  before = player.app.inquiry
+  expect player.go_to(:joan).contains("You couldn't get there before dusk.")
+  expect player.rows() == rows and player.app.inquiry == before
+  screen = player.go_to(:edith)
+  expect screen.contains("Day 2 of 3, 17:58") and screen.contains("all that Edith knows")
+  expect player.read("\r").contains("You ask about")
+  expect player.press("\r").contains("Night falls on day 2")
+}
+
+type Hour = Int where 6 <= it < 18
+type Call { person: Person, asks: Bool }
+
+// A question may run past noon, and leave the advocate beside a post that's now empty.
+test "each journey ends when and where its row said, and changes nothing else" (
+  hour: Hour,
+  calls: List<Call>,
+) {
+  var player = knowing_everyone(9, hour, 40)
+  for call in calls.first_items(8) {
+    rows = player.rows("g")
+    before = player.app.inquiry
+    screen = player.go_to(call.person)
+    after = player.app.inquiry
+    row = rows.first_where(words => words.starts_with(call.person.called)) else panic("all are met")
+    if row.contains("not today") {
+      expect after == before and player.app.screen is :destinations
+    } else {
+      post = after.post_of(call.person)
+      time = if after.daylight == before.daylight { "now" } else { after.daylight.time_of_day() }
+      expect row.trim_suffix(" a lead") == "{call.person.called} {post.place} {time}"
+      expect after.spot.is_beside(post.spot) and screen.contains(post.work)
+      expect after.notebook == before.notebook and after.pennies == before.pennies
+      if call.asks { _ = player.press("\r") }
+    }
+
+    _ = player.press("\x1b")
+    if player.app.screen is :night { return }
+  }
+}
+
 test "every row can be reached and read, even at 70 by 20" {
   var player = knowing_everyone(9, 11, 20)
   rows = player.rows("g")

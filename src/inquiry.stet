@@ -17,6 +17,8 @@ pub const purse = 4
 pub type Refusal =
   | too_far
   | too_dark
+  | not_found
+  | not_today
   | not_a_topic
   | asked_before
   | told_everything
@@ -67,8 +69,9 @@ pub type Inquiry {
         or (@daylight.day == old @daylight.day and @daylight.minute >= old @daylight.minute))
   }
 
-  // The only ways to move are a step of two minutes onto open ground, and a night's sleep.
-  claim every method {
+  // Apart from a journey, the only ways to move are a step of two minutes onto open ground, and a
+  // night's sleep.
+  claim every method except [travel] {
     @spot == old @spot
       or ((@spot.x - old @spot.x).abs() + (@spot.y - old @spot.y).abs() == 1
         and @spot.is_open()
@@ -163,13 +166,21 @@ pub fn Inquiry.people_to_find(self) -> List<Person> {
   Person.all.filter(person => leads.any(id => @case.statements[id].speaker == person))
 }
 
+// Goes to stand beside someone, and meets nobody on the way.
+pub fn Inquiry.travel(edit self, person: Person) {
+  if not @people_on_map().has(person) { fail Refusal.not_found }
+  journey = @ways().journey_to(person) else fail Refusal.not_today
+  @daylight.pass_until(journey.arrival)
+  (@spot, @company) = (journey.path[journey.path.size - 1], none)
+}
+
 pub fn Inquiry.go_to_bed(edit self) {
   proved require not @daylight.is_dark()
 
   claim @daylight.day == old @daylight.day and @daylight.minute == 18 * 60
   claim identical(self, Inquiry { ..old self, daylight: @daylight })
 
-  @daylight.give_up_today()
+  @daylight.pass_until(daylight.dusk)
 }
 
 // Those who are in sight, have been met, or have a lead to them.

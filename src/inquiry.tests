@@ -124,3 +124,9 @@ test "a rehearsal gives away nothing that isn't in the notebook" {
   expect Set.of(inquiry.rehearse().heard) == inquiry.notebook.heard
   expect inquiry.rehearse().verdict == :guilty
 }
+
+test "there's no journey to a stranger who is out of sight" {
+  var inquiry = fresh()
+  expect inquiry.travel(each(Person.all)) fails :not_found
+  expect inquiry == fresh()
+}
