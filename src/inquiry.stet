@@ -35,6 +35,8 @@ pub type Inquiry {
   pub readonly case: Case,
   pub readonly daylight: Daylight,
   pub readonly spot: Spot = village.lodging,
+  // The path of the journey that led to this spot, if one did.
+  pub readonly footprints: List<Spot> = [],
   pub readonly notebook: Notebook,
   pub readonly met: Set<Person> = Set(),
   pub readonly pennies: Size = purse,
@@ -152,7 +154,7 @@ pub fn Inquiry.walk(edit self, direction: Direction) -> Person? {
 
   next = @spot.toward(direction)
   if village.worker_at(next, @daylight.shift()) is some(person) { return person }
-  if next.is_open() and @daylight.spend(:step) { (@spot, @company) = (next, none) }
+  if next.is_open() and @daylight.spend(:step) { (@spot, @footprints, @company) = (next, [], none) }
   none
 }
 
@@ -171,7 +173,9 @@ pub fn Inquiry.travel(edit self, person: Person) {
   if not @people_on_map().has(person) { fail Refusal.not_found }
   journey = @ways().journey_to(person) else fail Refusal.not_today
   @daylight.pass_until(journey.arrival)
-  (@spot, @company) = (journey.path[journey.path.size - 1], none)
+  end = journey.path[journey.path.size - 1]
+  if end != @spot { @footprints = journey.path }
+  (@spot, @company) = (end, none)
 }
 
 pub fn Inquiry.go_to_bed(edit self) {
@@ -205,7 +209,7 @@ pub fn Inquiry.sleep(edit self) -> Bool {
   }
 
   if not @daylight.sleep() { return false }
-  (@spot, @company) = (village.lodging, none)
+  (@spot, @footprints, @company) = (village.lodging, [], none)
   true
 }
 

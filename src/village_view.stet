@@ -112,6 +112,11 @@ fn draw_map(edit frame: Frame, inquiry: Inquiry) {
     }
   }
 
+  // These go under the figures. A gap for someone who isn't shown would give them away.
+  for spot in inquiry.footprints {
+    frame.put(spot.x - left, spot.y - top, "•", Style { bold: true })
+  }
+
   for (spot, mark, style) in figures(inquiry) {
     frame.put(spot.x - left, spot.y - top, mark, style)
   }

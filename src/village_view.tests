@@ -1,6 +1,6 @@
 import ./cases { CaseNumber }
 import ./court
-import ./player { Player }
+import ./player { Player, on_the_first_morning }
 import ./routes
 
 fn outside(size: (Int, Int) = (80, 24)) -> Player {
@@ -119,4 +119,67 @@ test "dusk ends the day, however long a key is held" {
   var player = outside()
   expect player.press("ad".repeat(200)).contains("Night falls on day 1")
   expect player.press("\r").contains("Day 2 of 3, 6:00")
+}
+
+// The squares that have this mark, on a screen with room for the whole map.
+fn marked(screen: Str, mark: Char) -> Set<Spot> {
+  var found = Set<Spot>()
+  for y, row in screen.lines()[1..=village.height] {
+    for x, glyph in row.char_list() {
+      if glyph == mark { found.add(Spot { x: x - 1, y }) }
+    }
+  }
+
+  found
+}
+
+fn after_a_journey_to_cuthbert() -> Player {
+  var player = on_the_first_morning()
+  _ = player.press("aaaagj\r\x1b")
+  player
+}
+
+test "footprints lead back to where a journey set out" {
+  var player = after_a_journey_to_cuthbert()
+  screen = player.press("")
+  var prints = marked(screen, '•'), here = Spot { x: 22, y: 12 }
+  expect marked(screen, '@') == Set.of([here]) and prints.size == 13
+  for _ in 0..13 {
+    here = Direction.all.map(way => here.toward(way)).first_where(next => prints.has(next))
+      else panic("the trail is broken")
+    _ = prints.swap_remove(here)
+  }
+
+  expect here == Spot { x: 32, y: 9 }
+}
+
+test "a step or a night's sleep clears the footprints" {
+  var player = after_a_journey_to_cuthbert()
+  screen = player.press(each("s", "g\x1b[F\ry\r"))
+  expect screen.contains("@") and not screen.contains("•")
+}
+
+// These walk into the forge's wall, walk into Cuthbert, go to him from beside him, and read.
+test "footprints last until the advocate moves" {
+  var player = after_a_journey_to_cuthbert()
+  prints = marked(player.press(""), '•')
+  expect marked(player.press(each("w", "a\r\x1b", "g\r\x1b", "n\x1b")), '•') == prints
+}
+
+// Cuthbert's answer to the last charge gives a lead to Ralph, who is then first in the list.
+test "a second journey leaves only its own footprints" {
+  var player = after_a_journey_to_cuthbert()
+  prints = marked(player.press("a\x1b[F\r\x1bg\r\x1b"), '•')
+  expect player.app.inquiry.neighbor() == :ralph
+  expect prints.has(Spot { x: 22, y: 12 }) and prints.size == 56
+}
+
+test "footprints don't cover someone who comes to work on them" {
+  var player = on_the_first_morning()
+  player.idle_until(1, 10, 0)
+  _ = player.press("a".repeat(10) + "s")
+  post = village.post(:thurstan, :afternoon).spot
+  expect player.app.inquiry.spot == post
+  screen = player.press("g\rb\x1b")
+  expect player.app.inquiry.footprints.has(post) and marked(screen, 'T') == Set.of([post])
 }
