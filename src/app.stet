@@ -205,6 +205,13 @@ pub fn App.list_destinations(edit self) {
   @screen = :destinations
 }
 
+pub fn App.list_destinations_at(edit self, person: Person) {
+  proved require not @inquiry.daylight.is_dark()
+
+  if not @inquiry.people_on_map().has(person) { return @refuse(:not_found) }
+  (@screen, @destination) = (:destinations, :person(person))
+}
+
 pub fn App.travel(edit self, person: Person) {
   proved require @screen is :destinations
 

@@ -150,6 +150,66 @@ test "a journey that would end at dusk is refused, and one just before it leaves
   expect player.press("\r").contains("Night falls on day 2")
 }
 
+// From the map, opens the notebook and selects the row that has these words.
+fn Player.look_up(edit self, words: Str) {
+  _ = @press("n\x1b[H")
+  for _ in @app.inquiry.notebook.outline() {
+    if @selection().contains(words) { return }
+    _ = @press("j")
+  }
+
+  panic("that isn't in the notebook")
+}
+
+fn after_two_questions() -> Player {
+  var player = on_the_first_morning()
+  _ = player.press("aaaagj\r")
+  player.ask_about_the_marrow()
+  _ = player.ask(0)
+  expect player.press("\x1b").contains("Day 1 of 3, 7:34")
+  player
+}
+
+test "g in the notebook is refused for a speaker who hasn't been found" {
+  var player = after_two_questions()
+  player.look_up("Brother Bede: the pig was seen eating")
+  before = player.app.inquiry
+  expect player.press("g").contains("You must find them first.")
+  expect player.app.screen is :notebook and player.app.inquiry == before
+  expect player.selection().contains("Brother Bede: the pig was seen eating")
+}
+
+test "g in the notebook opens the list with the speaker selected" {
+  (words, row) = each(
+    ("Cuthbert: Brother Bede is nearly blind", "Cuthbert forge now"),
+    ("Ralph has something to say", "Ralph sheepfold 9:26 a lead"),
+  )
+
+  var player = after_two_questions()
+  map = player.press("")
+  player.look_up(words)
+  expect player.press("").contains("g go to") and player.selection("g") == row
+  expect player.rows() == ["Ralph sheepfold 9:26 a lead", "Cuthbert forge now", "Go to bed"]
+  expect player.press("\x1b") == map
+}
+
+test "on the morning of the trial, g does nothing and isn't offered" (number: CaseNumber) {
+  var player = on_the_first_morning(number)
+  player.meet([:odo, :bede])
+  expect player.press("{choose_bed}y\r".repeat(3)).contains("The morning of the trial")
+  screen = player.press(each("", "n"))
+  before = player.app
+  expect not screen.contains(" g ") and player.press("g") == screen and player.app == before
+}
+
+test "the notebook's keys all fit beside the longest name" {
+  var player = after_two_questions()
+  player.session.resize(each((80, 24), (70, 20)))
+  player.look_up("Cuthbert: Brother Bede is nearly blind")
+  expect player.read("\r")
+    .ends_with("enter dismiss Cuthbert g go to c choose witnesses escape close q quit")
+}
+
 type Hour = Int where 6 <= it < 18
 type Call { person: Person, asks: Bool }
 

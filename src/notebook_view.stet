@@ -39,6 +39,12 @@ pub fn show(edit app: App) {
   verb = if app.inquiry.summoned.has(speaker) { "dismiss" } else { "summon" }
   help = if speaker.is_monk { "" } else { "{verb} {speaker.called}" }
   if look.is_going_on(help) { app.toggle_summons(speaker) }
+
+  // The notebook is open after dark only on the morning of the trial.
+  if not app.inquiry.daylight.is_dark() and ui.is_pressed(:char('g'), help: "go to") {
+    app.list_destinations_at(speaker)
+  }
+
   if ui.is_pressed(:char('c'), help: "choose witnesses") { app.open(:summons) }
   if ui.is_pressed(:escape, help: "close") or ui.is_pressed(:char('n')) { app.go_outside() }
 }
