@@ -13,12 +13,13 @@ It looks best on a dark background, and cuts off some text on a terminal smaller
 | Key | What it does |
 |-|-|
 | Arrows, WASD or HJKL | Walk, at 2 minutes a step. Walk into someone to talk. |
+| `g` | Open "Where to?". Enter goes straight to anyone who shows on the map, in the time that the quickest walk would take, or to bed. In the notebook, it opens with the speaker selected. |
 | Enter | Ask about the selected claim, which takes 30 minutes. |
 | `b` | Buy ale, to hear all that someone knows. It takes 2 hours and one of your 4 pennies. |
 | Esc | Leave a conversation or a list. |
 | `n` | Open the notebook, which shows how the judge would rule on what you have heard. |
 | `c` | Choose the witnesses. From there, `t` asks "Begin the trial?" |
-| `y`, `n` or Esc | Answer that question: `y` begins the trial, and `n` or Esc goes back to the list. No other key of the game works until you do. |
+| `y`, `n` or Esc | Answer that question, or "Go to bed?": `y` goes ahead, and `n` or Esc goes back to the list. No other key of the game works until you do. |
 | `?`, `q` | Read some advice, or quit. |
 
 The judge accepts a claim only when every challenge to it is defeated, and only an accepted claim defeats another. Here Ralph restores what Cuthbert says, so the accusation falls:
@@ -87,6 +88,7 @@ On drawn cases and on examples:
 | judge, judge_lemmas, court | Weighing statements, the verdict, and their proofs |
 | tales.txt, tales, drafts, cases | What people can say, and how a case is made from it |
 | village.txt, village, people, daylight | The map, the cast and the clock |
+| journeys, destinations | The quickest way to someone, and the rows of "Where to?" |
 | inquiry, inquiry_lemmas, notebook | What the advocate may do, what they learn, and the forecast's proofs |
 | trial | The trial's scenes, and the judge's words |
 | app, view, pages, the other views, outline, look | The screens and their keys |

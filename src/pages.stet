@@ -51,7 +51,7 @@ pub fn help(edit app: App) {
     advice(
       "Search.",
       "Walk with the arrows, WASD or HJKL, at {Effort.step.minutes} minutes a step. Walk into someone to talk. "
-        + "People change their work at noon.",
+        + "People change their work at noon. Press g to go straight to anyone on the map, or to bed.",
     )
     advice(
       "Ask.",

@@ -16,6 +16,12 @@ const playthrough: List<(Text, Text)> = [
   ("\x1b", "enter talk"),
   ("ss" + "d".repeat(59) + "w".repeat(4), "all that Ralph knows"),
   ("\x1b", "enter talk"),
+  ("g", "Where to?"),
+  ("j\r", "all that Gilbert knows"),
+  ("\x1b", "••"),
+  ("g\x1b[F\r", "Go to bed?"),
+  ("y", "Night falls on day 1"),
+  ("\r", "Day 2 of 3, 6:00"),
   ("c\rj\rjjjjjj\r", "Summoned: Agnes, Cuthbert, Ralph"),
   ("t", "Begin the trial?"),
   ("y" + " ".repeat(50), "I N N O C E N T"),
