@@ -19,6 +19,8 @@ pub type Daylight { pub readonly day: Int = 1, pub readonly minute: Int = dawn }
   claim 1 <= @day <= 3
   // The longest thing that can be begun before 18:00 takes two hours.
   claim 6 * 60 <= @minute < 20 * 60
+  // So a walker's steps land exactly on noon and on dusk.
+  claim @minute % 2 == 0
 
 // Whether something that takes this long was begun before dusk, and the clock has moved by just
 // that.
@@ -60,7 +62,7 @@ pub fn Daylight.spend(edit self, effort: Effort) -> Bool {
 }
 
 pub fn Daylight.pass_until(edit self, minute: Int) {
-  proved require @minute <= minute <= 18 * 60
+  proved require @minute <= minute <= 18 * 60 and minute % 2 == 0
 
   claim @day == old @day and @minute == minute
 

@@ -9,7 +9,7 @@ import ./judge
 import ./notebook { Answer, Notebook }
 import ./people { Person }
 import ./statements { Statement }
-import ./village { Direction, Spot }
+import ./village { Direction, Spot, is_within_reach }
 
 // A penny buys a jug of ale. With enough of them, there would be no need to ask anyone anything.
 pub const purse = 4
@@ -114,10 +114,6 @@ spec fn is_charge(statement: Statement) -> Bool {
 pub spec fn can_greet(inquiry: Inquiry, person: Person) -> Bool {
   inquiry.daylight.minute < 18 * 60
     and is_within_reach(inquiry.spot, village.post(person, inquiry.daylight.shift()).spot)
-}
-
-spec fn is_within_reach(here: Spot, there: Spot) -> Bool {
-  -1 <= here.x - there.x <= 1 and -1 <= here.y - there.y <= 1
 }
 
 pub fn Inquiry.new(take case: Case) -> Inquiry {

@@ -61,6 +61,11 @@ pub fn Spot.is_beside(self, other: Spot) -> Bool {
   (@x - other.x).abs() <= 1 and (@y - other.y).abs() <= 1
 }
 
+// What the claims mean by "beside".
+pub spec fn is_within_reach(here: Spot, there: Spot) -> Bool {
+  -1 <= here.x - there.x <= 1 and -1 <= here.y - there.y <= 1
+}
+
 // A cell is about twice as tall as it is wide, so this is a circle on the screen.
 pub fn Spot.can_see(self, other: Spot) -> Bool {
   (@x - other.x).pow(2) + (2 * (@y - other.y)).pow(2) <= 14.pow(2)
