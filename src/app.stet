@@ -2,7 +2,7 @@
 // about drawing or keys.
 import ./cases { CaseNumber }
 import ./destinations { Destination }
-import ./inquiry { Inquiry, Refusal }
+import ./inquiry { Company, Inquiry, Refusal }
 import ./notebook { Answer }
 import ./people { Person }
 import ./trial { Trial }
@@ -68,6 +68,13 @@ pub type App {
       old @inquiry.daylight.minute >= 18 * 60
         and @inquiry.daylight.day == old @inquiry.daylight.day + 1
         and @inquiry.daylight.minute == 6 * 60
+    }
+  }
+
+  // Short of going to bed, dusk comes only during a step, a question or a jug of ale.
+  claim every method except [go_to_bed] {
+    if @inquiry.daylight.is_dark() and not (old @inquiry).daylight.is_dark() {
+      @inquiry.daylight.minute - old @inquiry.daylight.minute is 2 | 30 | 120
     }
   }
 
@@ -201,12 +208,20 @@ pub fn App.toggle_summons(edit self, person: Person) {
 pub fn App.list_destinations(edit self) {
   proved require not @inquiry.daylight.is_dark()
 
+  claim identical(self, App { ..old self, screen: :destinations, destination: @destination })
+
   @destination = destinations.choices(destinations.rows(@inquiry))[0]
   @screen = :destinations
 }
 
 pub fn App.list_destinations_at(edit self, person: Person) {
   proved require not @inquiry.daylight.is_dark()
+
+  claim if @inquiry.people_on_map().has(person) {
+    identical(self, App { ..old self, screen: :destinations, destination: :person(person) })
+  } else {
+    identical(self, App { ..old self, refusal: :not_found })
+  }
 
   if not @inquiry.people_on_map().has(person) { return @refuse(:not_found) }
   (@screen, @destination) = (:destinations, :person(person))
@@ -215,6 +230,28 @@ pub fn App.list_destinations_at(edit self, person: Person) {
 pub fn App.travel(edit self, person: Person) {
   proved require @screen is :destinations
 
+  // A journey ends at the time and place in its row, in conversation. Any other is refused.
+  spec was = old @inquiry
+  claim every row in destinations.rows(was) {
+    if row.person == person {
+      if row.journey is some(journey) {
+        @screen == :topics(person)
+          and @inquiry.daylight.minute == journey.arrival
+          and @inquiry.spot == journey.path[journey.path.size - 1]
+          and @inquiry.company == some(Company { person, post: journey.post })
+      } else {
+        @screen is :destinations and @refusal is not none
+      }
+    }
+  }
+
+  claim @screen is :topics(_) or (@screen is :destinations and identical(@inquiry, was))
+  claim every other: Person {
+    other == person or @inquiry.met.has(other) == was.met.has(other)
+  }
+
+  claim identical(@inquiry.notebook, was.notebook) and @inquiry.pennies == was.pennies
+
   @inquiry.travel(person) catch refusal { return @refuse(refusal) }
   @greet(person)
 }
@@ -222,17 +259,23 @@ pub fn App.travel(edit self, person: Person) {
 pub fn App.propose_bed(edit self) {
   proved require @screen is :destinations
 
+  claim identical(self, App { ..old self, screen: :confirming_bed })
+
   @screen = :confirming_bed
 }
 
 pub fn App.stay_up(edit self) {
   proved require @screen is :confirming_bed
 
+  claim identical(self, App { ..old self, screen: :destinations })
+
   @screen = :destinations
 }
 
 pub fn App.go_to_bed(edit self) {
   proved require @screen is :confirming_bed
+
+  claim @screen is :night and @inquiry.daylight.minute == 18 * 60
 
   @inquiry.go_to_bed()
   @screen = :night

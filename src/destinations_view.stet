@@ -11,6 +11,8 @@ import ./village_view
 pub fn show(edit app: App) {
   proved require app.screen is :destinations
 
+  claim identical(app.inquiry, old app.inquiry) or app.screen is :topics(_)
+
   village_view.clock(app.inquiry)
   ui.column(height: :fill, padding: (1, 1), () => {
     ui.label("Where to?", style: look.gold)
@@ -27,9 +29,9 @@ pub fn show(edit app: App) {
       :person(person) => app.travel(person)
       :bed => app.propose_bed()
     }
+  } else if ui.is_pressed(:escape, help: "close") {
+    app.go_outside()
   }
-
-  if ui.is_pressed(:escape, help: "close") { app.go_outside() }
 }
 
 fn line(rows: [Row], destination: Destination, now: Int) {

@@ -81,6 +81,12 @@ pub type Inquiry {
       or (@spot == village.lodging and @daylight.day == old @daylight.day + 1)
   }
 
+  // A step by hand is one that the search for a journey considers, so it can't be a short cut.
+  claim every method except [travel, sleep] {
+    @spot == old @spot
+      or journeys.is_step(old @spot, @spot, journeys.shift_of(old @daylight.minute))
+  }
+
   // Only the player's own choice changes who will testify.
   claim every method except [summon, dismiss] { @summoned == old @summoned }
 
@@ -148,6 +154,11 @@ pub fn Inquiry.walk(edit self, direction: Direction) -> Person? {
     identical(self, old self)
   }
 
+  // Each step that a journey may take can be taken by hand.
+  claim if journeys.is_step(old @spot, goal, shift) and not (old @daylight).is_dark() {
+    @spot == goal
+  }
+
   next = @spot.toward(direction)
   if village.worker_at(next, @daylight.shift()) is some(person) { return person }
   if next.is_open() and @daylight.spend(:step) { (@spot, @footprints, @company) = (next, [], none) }
@@ -158,14 +169,47 @@ pub fn Inquiry.neighbor(self) -> Person? {
   Person.all.first_where(person => @spot.is_beside(@post_of(person).spot))
 }
 
+pub spec fn has_lead_to(inquiry: Inquiry, person: Person) -> Bool {
+  any id in inquiry.notebook.noted {
+    not inquiry.notebook.heard.has(id) and inquiry.case.statements.get(id)?.speaker == some(person)
+  }
+}
+
 // The people who have something to say that hasn't been heard yet, so far as the advocate knows.
 pub fn Inquiry.people_to_find(self) -> List<Person> {
+  claim result == Person.all.filter(person => has_lead_to(self, person))
+  claim every person: Person { result.has(person) == has_lead_to(self, person) }
+
   leads = @notebook.leads()
+  prove every id: Size {
+    leads.has(id) == (@notebook.noted.has(id) and not @notebook.heard.has(id))
+  }
+
+  proof filter_same(
+    Person.all,
+    person => leads.any(id => @case.statements.get(id)?.speaker == some(person)),
+    person => has_lead_to(self, person),
+  )
   Person.all.filter(person => leads.any(id => @case.statements[id].speaker == person))
 }
 
 // Goes to stand beside someone, and meets nobody on the way.
 pub fn Inquiry.travel(edit self, person: Person) {
+  spec was = old self
+  spec planned = was.ways().journey_to(person)
+  claim succeeds == (was.people_on_map().has(person) and planned is not none)
+  claim if fails { identical(self, was) }
+  claim if succeeds {
+    planned is some(journey)
+      and journeys.is_quickest(planned, was.spot, was.daylight.minute, person)
+      and @spot == journey.path[journey.path.size - 1]
+      and @daylight.minute == journey.arrival
+      and @post_of(person) == journey.post
+      and can_greet(self, person)
+  }
+
+  claim @daylight.day == was.daylight.day and identical(@met, was.met)
+
   if not @people_on_map().has(person) { fail Refusal.not_found }
   journey = @ways().journey_to(person) else fail Refusal.not_today
   @daylight.pass_until(journey.arrival)
@@ -183,8 +227,17 @@ pub fn Inquiry.go_to_bed(edit self) {
   @daylight.pass_until(daylight.dusk)
 }
 
+pub spec fn is_on_map(inquiry: Inquiry, person: Person) -> Bool {
+  has_lead_to(inquiry, person)
+    or inquiry.met.has(person)
+    or village.is_in_sight(inquiry.spot, village.post(person, inquiry.daylight.shift()).spot)
+}
+
 // Those who are in sight, have been met, or have a lead to them.
 pub fn Inquiry.people_on_map(self) -> List<Person> {
+  claim result == Person.all.filter(person => is_on_map(self, person))
+  claim every person: Person { result.has(person) == is_on_map(self, person) }
+
   leads = @people_to_find()
   Person.all.filter(person => {
     leads.has(person) or @met.has(person) or @spot.can_see(@post_of(person).spot)

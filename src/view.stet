@@ -42,6 +42,21 @@ pub fn show(edit app: App) {
     identical(app.inquiry, old app.inquiry) and app.witness == old app.witness
   }
 
+  // The advocate goes to bed early only when that question is up and is answered with `y`.
+  claim before App.go_to_bed(_) {
+    (old app).screen is :confirming_bed and last ui.is_pressed(:char('y')) returned true
+  }
+
+  // In "Where to?" and at its question, a key costs nothing unless it makes a journey or goes to
+  // bed.
+  claim if (old app).screen is :destinations {
+    identical(app.inquiry, old app.inquiry) or app.screen is :topics(_)
+  }
+
+  claim if (old app).screen is :confirming_bed and not identical(app.inquiry, old app.inquiry) {
+    App.go_to_bed called
+  }
+
   // A refusal is shown until the next key.
   ui.intercept_keys(_ => {
     app.refusal = none

@@ -66,8 +66,17 @@ pub spec fn is_within_reach(here: Spot, there: Spot) -> Bool {
   -1 <= here.x - there.x <= 1 and -1 <= here.y - there.y <= 1
 }
 
+pub spec fn is_in_sight(here: Spot, there: Spot) -> Bool {
+  opaque
+
+  (dx, dy) = (here.x - there.x, here.y - there.y)
+  dx * dx + 4 * dy * dy <= 14 * 14
+}
+
 // A cell is about twice as tall as it is wide, so this is a circle on the screen.
 pub fn Spot.can_see(self, other: Spot) -> Bool {
+  claim result == is_in_sight(self, other)
+
   (@x - other.x).pow(2) + (2 * (@y - other.y)).pow(2) <= 14.pow(2)
 }
 

@@ -34,6 +34,8 @@ table style_of(terrain: Terrain) -> Style {
 const min_caption_rows = 3
 
 pub fn show(edit app: App) {
+  proved require app.screen is :village
+
   clock(app.inquiry)
   ui.with_size((columns, rows) => ui.column(padding: (1, 0), () => {
     lines = wrap(caption(app.inquiry), columns - 2)
@@ -46,17 +48,16 @@ pub fn show(edit app: App) {
     ui.text(lines.join("\n"))
   }))
 
-  for direction in Direction.all {
-    for key in keys_for(direction) {
-      if ui.is_pressed(key) { app.walk(direction) }
-    }
-  }
-
   if app.inquiry.neighbor() is some(person) and look.is_going_on("talk") { app.greet(person) }
   if ui.is_pressed(:char('g'), help: "go to") { app.list_destinations() }
   if ui.is_pressed(:char('n'), help: "notebook") { app.open(:notebook) }
   if ui.is_pressed(:char('c'), help: "choose witnesses") { app.open(:summons) }
   if ui.is_pressed(:char('?'), help: "help") { app.open(:help) }
+  for direction in Direction.all {
+    for key in keys_for(direction) {
+      if ui.is_pressed(key) { app.walk(direction) }
+    }
+  }
 }
 
 // The day and the hour, and the sun's way across the sky at half an hour to a cell.
