@@ -60,8 +60,6 @@ pub proof fn rows_give_nothing_away(one: Inquiry, other: Inquiry) {
     if rows(other) returns theirs { ours == theirs }
   }
 
-  prove every person: Person { has_lead_to(one, person) == has_lead_to(other, person) }
-
   filter_same(Person.all, person => has_lead_to(one, person), person => has_lead_to(other, person))
   filter_same(Person.all, person => is_on_map(one, person), person => is_on_map(other, person))
 }

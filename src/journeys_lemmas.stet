@@ -88,6 +88,5 @@ proof fn still_quickest(
     if is_walk(walk, start, departure) and walk.size == elapsed + 2 { after.has(walk[elapsed + 1]) }
   } by {
     prove is_walk(walk[..elapsed + 1], start, departure)
-    prove before.has(walk[elapsed])
   }
 }
