@@ -140,6 +140,9 @@ test "until the trial, the screens go by the notebook alone" (
     }
 
     player.expect_true_forecast(witnesses)
+
+    // This looks at "Where to?", and says no to bed.
+    for keys in ["g", "\x1b[F\r", "n", "\x1b"] { _ = player.read_fairly(keys) }
   }
 }
 
