@@ -1,5 +1,9 @@
 # Notes
 
+## Open questions
+- Should `u` still work after a question, a jug of ale or going to bed? The ticket names only a step as ending the chance. For now these end it too, since getting their time back would give me more than three days (rule 7), and getting a penny back more than four (rule 12).
+- Should someone whom I first met by a journey stay met when I take it back? For now they don't, or I could find witnesses without spending any of my three days (rule 7). So `u` is refused while they're summoned.
+
 ## Rules that must always hold
 1. The judge accepts a statement when, and only when, every challenge to it that was heard has been defeated. Only an accepted statement defeats another.
 2. A circle of statements that nothing outside it settles proves nothing.
@@ -19,6 +23,8 @@
 16. A journey ends at just the time and place that its row showed. It goes only where I could have walked, at a walker's pace, and no walk by hand gets me to that person sooner.
 17. Looking at "Where to?", a refused journey and saying no to bed cost nothing, and tell me nothing of what anyone has to say beyond my notebook.
 18. I go to bed early only when I've been asked and have answered `y`.
+19. Taking back a journey puts me on just the square, at just the time, from which it set out.
+20. A refused `u` changes nothing.
 
 ## Other rules
 - There are two monks and three charges, which may all come from one of them. Both always testify, can be questioned like anyone else, and can't be summoned.
@@ -40,7 +46,12 @@
 - From the map, the list opens with its first row selected. From the notebook, it opens with the selected claim's or lead's speaker selected, or is refused if they aren't listed. Either way, Esc goes to the map. On the morning of the trial there is no list.
 - A journey is the quickest that steps and waiting allow, and among equally quick ones it's always the same. Each step goes around people where they are when it begins, and I may wait for someone who is in the way to leave at noon. If I can't catch someone before 12:00, I make straight for their afternoon place, and wait there if I'm early.
 - A journey opens the conversation as a greeting does, and I meet nobody whom I pass.
-- Footprints show the way of my last journey until I next move or sleep. Choosing someone whom I needn't take a step to reach leaves them as they are. They cover nobody who shows on the map, and leave no gap that would give away someone who doesn't.
+- Footprints show the way of my last journey until I next move, sleep or take it back. Choosing someone whom I needn't take a step to reach leaves them as they are. They cover nobody who shows on the map, and leave no gap that would give away someone who doesn't.
+- `u` takes back my last journey, once, from the map or a conversation's list of claims. It asks nothing, costs nothing and leaves me on the map with no footprints. "You think better of going to Ralph." takes the place of the line of keys until the next key. On other screens, `u` does nothing.
+- A journey that was all waiting can be taken back like any other. Choosing someone whose row says "now" is no journey, so the one before it is still the last.
+- Whatever else moves the clock ends the chance: a step by hand, a question, a jug of ale or going to bed. What takes no time doesn't, such as walking into a wall, a refused question or a summons.
+- Taking back a journey takes back a first meeting at its end, and leaves my witnesses as they are. If I've summoned that person since, `u` is refused until I dismiss them.
+- The lines of keys offer `u` just when it would work. Otherwise it's refused with a reason, and the screen stays where it is.
 - "Go to bed" asks first, and gives the rest of today's daylight in the trial question's words for time. On day 3 it adds that the trial comes next. `y` sets the clock to 18:00, and night falls. `n` or Esc goes back to the list, and no other key of the game does anything, not even `q`.
 - The trial may begin early. After the third night it's all that is left, though the witnesses can still be changed.
 - "Begin the trial?" is always asked, even on the morning of the trial. It names the witnesses in the order in which they'll be sworn, or says that nobody is summoned, and counts any empty places. It says nothing of how the trial will go, so the list and its forecast are hidden while it's up.
