@@ -19,6 +19,8 @@ pub type Refusal =
   | too_dark
   | not_found
   | not_today
+  | no_journey
+  | found_a_witness
   | not_a_topic
   | asked_before
   | told_everything
@@ -31,12 +33,17 @@ pub type Refusal =
 // if noon calls them elsewhere.
 pub data Company { person: Person, post: village.Post }
 
+// How things stood when a journey to this person set out.
+pub data Departure { person: Person, spot: Spot, daylight: Daylight, met: Set<Person> }
+
 pub type Inquiry {
   pub readonly case: Case,
   pub readonly daylight: Daylight,
   pub readonly spot: Spot = village.lodging,
   // The path of the journey that led to this spot, if one did.
   pub readonly footprints: List<Spot> = [],
+  // The last journey's, until it's taken back or more time is spent.
+  pub readonly departure: Departure? = none,
   pub readonly notebook: Notebook,
   pub readonly met: Set<Person> = Set(),
   pub readonly pennies: Size = purse,
@@ -64,16 +71,17 @@ pub type Inquiry {
     @met.has(company.person) and is_within_reach(@spot, company.post.spot)
   }
 
-  // Nothing turns the clock back, or changes the case.
-  claim every method {
-    @case == old @case
-      and (@daylight.day > old @daylight.day
-        or (@daylight.day == old @daylight.day and @daylight.minute >= old @daylight.minute))
+  claim every method { @case == old @case }
+
+  // Nothing else turns the clock back.
+  claim every method except [take_back] {
+    @daylight.day > old @daylight.day
+      or (@daylight.day == old @daylight.day and @daylight.minute >= old @daylight.minute)
   }
 
-  // Apart from a journey, the only ways to move are a step of two minutes onto open ground, and a
-  // night's sleep.
-  claim every method except [travel] {
+  // Apart from making a journey or taking one back, the only ways to move are a step of two minutes
+  // onto open ground, and a night's sleep.
+  claim every method except [travel, take_back] {
     @spot == old @spot
       or ((@spot.x - old @spot.x).abs() + (@spot.y - old @spot.y).abs() == 1
         and @spot.is_open()
@@ -82,7 +90,7 @@ pub type Inquiry {
   }
 
   // A step by hand is one that the search for a journey considers, so it can't be a short cut.
-  claim every method except [travel, sleep] {
+  claim every method except [travel, take_back, sleep] {
     @spot == old @spot
       or journeys.is_step(old @spot, @spot, journeys.shift_of(old @daylight.minute))
   }
@@ -95,15 +103,12 @@ pub type Inquiry {
     identical(@notebook, old @notebook) and @pennies == old @pennies
   }
 
-  // Nobody is forgotten, and nobody is met or spoken to from a distance or after dusk.
+  // Nobody is forgotten, unless the journey that found them is taken back.
+  claim every method except [take_back] { @met.has_all(old @met) }
+
+  // Nobody is met or spoken to from a distance or after dusk.
   claim every method {
-    every person: Person {
-      if (old @met).has(person) {
-        @met.has(person)
-      } else {
-        not @met.has(person) or can_greet(old self, person)
-      }
-    }
+    every person in @met { (old @met).has(person) or can_greet(old self, person) }
   }
 
   claim every method {
@@ -161,7 +166,10 @@ pub fn Inquiry.walk(edit self, direction: Direction) -> Person? {
 
   next = @spot.toward(direction)
   if village.worker_at(next, @daylight.shift()) is some(person) { return person }
-  if next.is_open() and @daylight.spend(:step) { (@spot, @footprints, @company) = (next, [], none) }
+  if next.is_open() and @daylight.spend(:step) {
+    (@spot, @footprints, @departure, @company) = (next, [], none, none)
+  }
+
   none
 }
 
@@ -212,19 +220,38 @@ pub fn Inquiry.travel(edit self, person: Person) {
 
   if not @people_on_map().has(person) { fail Refusal.not_found }
   journey = @ways().journey_to(person) else fail Refusal.not_today
+  if journey.arrival > @daylight.minute {
+    @departure = Departure { person, spot: @spot, daylight: @daylight, met: @met }
+  }
+
   @daylight.pass_until(journey.arrival)
   end = journey.path[journey.path.size - 1]
   if end != @spot { @footprints = journey.path }
   (@spot, @company) = (end, none)
 }
 
+// A witness has to have been met, so the journey that found one stands until they're dismissed.
+pub fn Inquiry.can_take_back(self) -> Bool {
+  @departure is some(departure) and @summoned.all(person => departure.met.has(person))
+}
+
+// Undoes the last journey and any first meeting that it led to. Returns the person it went to.
+pub fn Inquiry.take_back(edit self) -> Person {
+  departure = @departure else fail Refusal.no_journey
+  if not @can_take_back() { fail Refusal.found_a_witness }
+  (@spot, @daylight, @met) = (departure.spot, departure.daylight, departure.met)
+  (@footprints, @departure, @company) = ([], none, none)
+  departure.person
+}
+
 pub fn Inquiry.go_to_bed(edit self) {
   proved require not @daylight.is_dark()
 
   claim @daylight.day == old @daylight.day and @daylight.minute == 18 * 60
-  claim identical(self, Inquiry { ..old self, daylight: @daylight })
+  claim identical(self, Inquiry { ..old self, daylight: @daylight, departure: none })
 
   @daylight.pass_until(daylight.dusk)
+  @departure = none
 }
 
 pub spec fn is_on_map(inquiry: Inquiry, person: Person) -> Bool {
@@ -258,7 +285,7 @@ pub fn Inquiry.sleep(edit self) -> Bool {
   }
 
   if not @daylight.sleep() { return false }
-  (@spot, @footprints, @company) = (village.lodging, [], none)
+  (@spot, @footprints, @departure, @company) = (village.lodging, [], none, none)
   true
 }
 
@@ -325,6 +352,7 @@ pub fn Inquiry.ask(edit self, topic: Size) -> Answer {
   if not @notebook.is_topic(@case.statements, person, topic) { fail Refusal.not_a_topic }
   if @notebook.has_asked(person, topic) { fail Refusal.asked_before }
   if not @daylight.spend(:question) { fail Refusal.too_dark }
+  @departure = none
   @notebook.ask(@case.statements, person, topic)
 }
 
@@ -365,6 +393,7 @@ pub fn Inquiry.buy_ale(edit self) -> List<Size> {
   if @notebook.drained.has(person) { fail Refusal.told_everything }
   if @pennies == 0 { fail Refusal.no_money }
   if not @daylight.spend(:jug_of_ale) { fail Refusal.too_dark }
+  @departure = none
   @pennies -= 1
   @notebook.hear_out(@case.statements, person)
 }

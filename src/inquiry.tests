@@ -130,3 +130,71 @@ test "there's no journey to a stranger who is out of sight" {
   expect inquiry.travel(each(Person.all)) fails :not_found
   expect inquiry == fresh()
 }
+
+// Cuthbert is a stranger, who is in sight from here.
+fn near_the_forge() -> Inquiry {
+  var inquiry = fresh()
+  for _ in 0..4 { _ = inquiry.walk(:west) }
+  inquiry
+}
+
+fn Inquiry.journey_to(edit self, person: Person) {
+  @travel(person)
+  @greet(person)
+}
+
+test "a journey is taken back once, and so is the meeting at its end" {
+  var inquiry = near_the_forge()
+  inquiry.journey_to(:cuthbert)
+  expect inquiry.take_back() == :cuthbert and inquiry == near_the_forge()
+  expect inquiry.take_back() fails :no_journey
+  expect inquiry.summon(:cuthbert) fails :not_met
+  expect inquiry == near_the_forge()
+}
+
+test "the time for a step, a question, a jug of ale or a night is never given back" {
+  var inquiry = near_the_forge()
+  inquiry.journey_to(:cuthbert)
+  match each(0..5) {
+    0 => _ = inquiry.walk(:east)
+    1 => _ = inquiry.ask(0)
+    2 => _ = inquiry.buy_ale()
+    3 => inquiry.go_to_bed()
+    else => _ = inquiry.sleep()
+  }
+
+  before = inquiry
+  expect inquiry.take_back() fails :no_journey
+  expect inquiry == before
+}
+
+test "what takes no time leaves the chance to take a journey back" {
+  var inquiry = near_the_forge()
+  inquiry.journey_to(:cuthbert)
+  expect inquiry.walk(:north) is none and inquiry.walk(:west) == :cuthbert
+  expect inquiry.ask(999) fails :not_a_topic
+  expect inquiry.travel(:ralph) fails :not_found
+  inquiry.journey_to(:cuthbert)
+  expect inquiry.take_back() == :cuthbert and inquiry == near_the_forge()
+}
+
+test "a journey that found a witness stands until they're dismissed" {
+  var inquiry = near_the_forge()
+  inquiry.journey_to(:cuthbert)
+  inquiry.summon(:cuthbert)
+  before = inquiry
+  expect inquiry.take_back() fails :found_a_witness
+  expect inquiry == before
+  inquiry.dismiss(:cuthbert)
+  expect inquiry.take_back() == :cuthbert and inquiry == near_the_forge()
+}
+
+test "someone who was met before the journey stays met, and stays summoned" {
+  var inquiry = fresh()
+  inquiry.call_on(:wat)
+  inquiry.spot = village.lodging
+  inquiry.journey_to(:wat)
+  inquiry.summon(:wat)
+  expect inquiry.take_back() == :wat and inquiry.spot == village.lodging
+  expect inquiry.met == Set.of([Person.wat]) and inquiry.summoned == [:wat]
+}

@@ -20,6 +20,8 @@ table refusal_text(refusal: Refusal) -> Str {
   :too_dark        => "It is too dark for that."
   :not_found       => "You must find them first. Strangers have to be looked for on foot."
   :not_today       => "You couldn't get there before dusk."
+  :no_journey      => "There is no journey that you can still take back."
+  :found_a_witness => "That journey found you a witness. Dismiss them first."
   :not_a_topic     => "Only the person who has that to say can tell you what it is."
   :asked_before    => "You have asked that already."
   :told_everything => "Another jug would only get you the same again, with singing."
