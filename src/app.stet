@@ -41,6 +41,8 @@ pub type App {
   pub readonly is_day_of_trial: Bool = false,
   // Why the last key did nothing.
   pub refusal: Refusal? = none,
+  // The person to whom a journey went, if the last key took it back.
+  pub thought_better_of: Person? = none,
   pub is_confirming_quit: Bool = false,
 }
   // The trial on the screen is of this case, with just the witnesses who were summoned.
@@ -82,9 +84,15 @@ pub type App {
   claim if @screen is :night { @inquiry.daylight.is_dark() }
   claim if @is_day_of_trial { @inquiry.daylight.day == 3 and @inquiry.daylight.is_dark() }
 
-  // Short of starting afresh, nothing gives back time or money, or swaps the case.
+  // Short of starting afresh, nothing gives back money, or swaps the case.
   claim every method except [start_case, retry, next_case] {
     is_continuation(old @inquiry, @inquiry)
+  }
+
+  // Nor does anything give back time, unless it takes back a journey.
+  claim every method except [start_case, retry, next_case, take_back] {
+    (was, now) = (old @inquiry.daylight, @inquiry.daylight)
+    now.day > was.day or (now.day == was.day and now.minute >= was.minute)
   }
 
   claim every method except [start_case, retry, next_case, toggle_summons] {
@@ -97,11 +105,9 @@ pub type App {
   }
 
 spec fn is_continuation(before: Inquiry, after: Inquiry) -> Bool {
-  (was, now) = (before.daylight, after.daylight)
   after.case == before.case
     and after.pennies <= before.pennies
     and after.notebook.heard.has_all(before.notebook.heard)
-    and (now.day > was.day or (now.day == was.day and now.minute >= was.minute))
 }
 
 pub spec fn is_talking_to(inquiry: Inquiry, person: Person) -> Bool {
@@ -254,6 +260,11 @@ pub fn App.travel(edit self, person: Person) {
 
   @inquiry.travel(person) catch refusal { return @refuse(refusal) }
   @greet(person)
+}
+
+pub fn App.take_back(edit self) {
+  person = @inquiry.take_back() catch refusal { return @refuse(refusal) }
+  (@screen, @thought_better_of) = (:village, person)
 }
 
 pub fn App.propose_bed(edit self) {

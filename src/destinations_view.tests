@@ -1,7 +1,8 @@
 import ./cases { CaseNumber }
 import ./people { Person }
 import ./player { Player, every_key, on_the_first_morning }
-import ./village
+import ./routes
+import ./village { Spot }
 
 // From the map, this opens the list and chooses its last row.
 const choose_bed = "g\x1b[F\r"
@@ -316,4 +317,144 @@ test "the last minutes of a day can be given up too" {
   player.idle_until(2, 17, 58)
   expect player.read(choose_bed) == question("You would give up 2 minutes of daylight today.")
   expect player.press("y").contains("Night falls on day 2")
+}
+
+const no_journey = "There is no journey that you can still take back."
+
+fn Player.is_offered_undo(edit self) -> Bool { @press("").contains("u undo") }
+
+// Presses u, and expects to be on the map at this time and square, with no footprints.
+fn Player.take_back(edit self, person: Person, time: Str, spot: Spot) {
+  expect @is_offered_undo()
+  screen = @read("u")
+  expect @app.screen is :village and @app.inquiry.spot == spot and not screen.contains("•")
+  expect screen.starts_with("{time} 4 pennies")
+  expect screen.ends_with("You think better of going to {person.called}.")
+}
+
+// Presses u, and expects nothing to change but the line of keys.
+fn Player.be_refused(edit self, reason: Str) {
+  // x does nothing, but for clearing the last key's message.
+  lines = @press("x").lines()
+  before = @app
+  expect not @is_offered_undo() and @read("u").ends_with(reason)
+  expect @press("").lines()[..23] == lines[..23]
+  expect @press("x").lines() == lines and @app == before
+}
+
+test "u is refused before there has been a journey" (number: CaseNumber) {
+  var player = on_the_first_morning(number)
+  player.be_refused(no_journey)
+  expect player.press("").contains("Day 1 of 3, 6:00")
+    and player.app.inquiry.spot == village.lodging
+}
+
+test "u takes a journey back from the list of claims" (number: CaseNumber) {
+  var player = knowing_everyone(number, 6, 0)
+  map = player.press("")
+  expect player.rows("g").has("Ralph sheepfold 7:18")
+  expect player.go_to(:ralph).contains("Day 2 of 3, 7:18")
+  player.take_back(:ralph, "Day 2 of 3, 6:00", village.lodging)
+  expect player.rows("g").has("Ralph sheepfold 7:18") and player.press("\x1b") == map
+}
+
+test "only the last journey is taken back, and only once" (number: CaseNumber) {
+  var player = knowing_everyone(number, 6, 0)
+  expect player.rows("g").has("Cuthbert forge 6:34")
+  _ = player.go_to(:cuthbert)
+  expect player.rows("\x1bg").has("Edith pond 7:24")
+  _ = player.go_to(:edith)
+  _ = player.press("\x1bn\x1b?\x1bg\x1b")
+  player.take_back(:edith, "Day 2 of 3, 6:34", Spot { x: 22, y: 12 })
+  player.be_refused(no_journey)
+  expect player.press("").contains("C@") and player.press("").contains("Day 2 of 3, 6:34")
+}
+
+test "choosing someone who is beside me leaves the journey before it as the last" (
+  number: CaseNumber,
+) {
+  var player = knowing_everyone(number, 6, 0)
+  _ = player.press("g")
+  _ = player.go_to(:cuthbert)
+  expect player.rows("\x1bg").has("Cuthbert forge now")
+  _ = player.go_to(:cuthbert)
+  player.take_back(:cuthbert, "Day 2 of 3, 6:00", village.lodging)
+}
+
+test "a step by hand ends the chance to take a journey back" (number: CaseNumber) {
+  var player = knowing_everyone(number, 6, 0)
+  _ = player.press("g")
+  _ = player.go_to(:cuthbert)
+  _ = player.press("\x1b\x1b[C")
+  player.be_refused(no_journey)
+  expect player.press("").contains("Day 2 of 3, 6:36")
+  expect player.app.inquiry.spot == Spot { x: 23, y: 12 }
+}
+
+test "taking back a journey past noon puts everyone at their morning work" (number: CaseNumber) {
+  var player = knowing_everyone(number, 11, 20)
+  map = player.press("")
+  expect player.rows("g").has("Agnes mill 12:18")
+  _ = player.go_to(:agnes)
+  expect not player.press("\x1b").contains("alehouse▐A")
+  player.take_back(:agnes, "Day 2 of 3, 11:20", village.lodging)
+  expect player.press("").contains("alehouse▐A") and player.press("x") == map
+}
+
+test "a journey that was all waiting can be taken back" (number: CaseNumber) {
+  var player = knowing_everyone(number, 6, 0)
+  spot = village.post(:maud, :afternoon).spot.toward(:south).toward(:west)
+  player.stand_at(spot, 11, 42)
+  expect player.rows("g").has("Maud church 12:00")
+  expect player.go_to(:maud).contains("Day 2 of 3, 12:00") and player.app.inquiry.spot == spot
+  player.take_back(:maud, "Day 2 of 3, 11:42", spot)
+}
+
+// Walks to this square, and paces to the square south of it and back until this time.
+fn Player.stand_at(edit self, spot: Spot, hour: Int, minute: Int) {
+  while @app.inquiry.spot != spot {
+    here = @app.inquiry.spot
+    steps = routes.route(here, spot, :morning) else panic("the square can be reached")
+    for direction in steps { @app.walk(direction) }
+    @app.walk(if @app.inquiry.spot.y > spot.y { :north } else { :east })
+  }
+
+  while @app.inquiry.daylight.minute < hour * 60 + minute {
+    @app.walk(:south)
+    @app.walk(:north)
+  }
+}
+
+test "after taking back a journey at the end of the day, I can make another" (number: CaseNumber) {
+  var player = knowing_everyone(number, 17, 40)
+  for (person, place) in [(Person.edith, "church"), (:thurstan, "forge")] {
+    expect player.rows("g").has("{person.called} {place} 17:58")
+    expect player.go_to(person).contains("Day 2 of 3, 17:58")
+    player.take_back(person, "Day 2 of 3, 17:40", village.lodging)
+  }
+}
+
+test "with u among them, the keys fit on one row at 80 by 24, and can be read at 70 by 20" {
+  (keys, line) = each(
+    ("", "enter ask (30 min)  b buy ale (1 penny, 2 hours)  u undo  escape leave  q quit"),
+    ("\x1b", "enter talk  g go to  u undo  n notebook  c choose witnesses  ? help  q quit"),
+  )
+
+  var player = on_the_first_morning()
+  expect player.press("aaaag\r{keys}").lines()[23].trim() == line
+  player.session.resize((70, 20))
+  expect player.read().ends_with(line.words().list().join(" "))
+}
+
+test "word of a journey that was taken back lasts until the next key" {
+  var player = on_the_first_morning()
+  expect player.read("aaaag\ru").ends_with("You think better of going to Brother Bede.")
+  expect player.read(each("x", "a", "n", "g", "u")).count("think better") == 0
+}
+
+test "u isn't offered and does nothing on other screens" {
+  var player = on_the_first_morning()
+  screen = player.press("aaaag\r\x1b" + each("n", "c", "?", "g", choose_bed, "ct", "q"))
+  before = player.app
+  expect not player.is_offered_undo() and player.press("u") == screen and player.app == before
 }

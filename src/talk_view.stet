@@ -30,6 +30,7 @@ pub fn topics(edit app: App, person: Person) {
     app.buy_ale(person)
   }
 
+  village_view.offer_to_take_back(edit app)
   if ui.is_pressed(:escape, help: "leave") { app.go_outside() }
 }
 

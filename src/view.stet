@@ -59,9 +59,9 @@ pub fn show(edit app: App) {
     App.go_to_bed called
   }
 
-  // A refusal is shown until the next key.
+  // A refusal, or word of a journey that was taken back, is shown until the next key.
   ui.intercept_keys(_ => {
-    app.refusal = none
+    (app.refusal, app.thought_better_of) = (none, none)
     false
   })
 
@@ -76,6 +76,8 @@ pub fn show(edit app: App) {
       ui.column(padding: (1, 0), () => {
         if app.refusal is some(why) {
           ui.text(refusal_text(why), style: look.gold)
+        } else if app.thought_better_of is some(person) {
+          ui.text("You think better of going to {person.called}.", style: look.gold)
         } else {
           ui.key_help()
         }

@@ -50,8 +50,12 @@ test "no keys or sizes break the game's rules" (number: CaseNumber, moves: List<
     if player.session.has_quit() or player.app.screen is :charges { return }
 
     after = player.app.inquiry
-    expect (after.daylight.day, after.daylight.minute)
-      >= (before.daylight.day, before.daylight.minute)
+    if (after.daylight.day, after.daylight.minute) < (before.daylight.day, before.daylight.minute) {
+      departure = before.departure else panic("the clock went back with no journey to take back")
+      expect after.daylight == departure.daylight and after.spot == departure.spot
+      expect after.notebook == before.notebook and player.app.thought_better_of == departure.person
+    }
+
     expect after.spot.is_open() and after.notebook.heard.has_all(before.notebook.heard)
     expect after.notebook.noted.has(player.app.topic)
     if after.notebook.heard != before.notebook.heard { expect after.daylight != before.daylight }

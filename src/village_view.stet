@@ -50,6 +50,7 @@ pub fn show(edit app: App) {
 
   if app.inquiry.neighbor() is some(person) and look.is_going_on("talk") { app.greet(person) }
   if ui.is_pressed(:char('g'), help: "go to") { app.list_destinations() }
+  offer_to_take_back(edit app)
   if ui.is_pressed(:char('n'), help: "notebook") { app.open(:notebook) }
   if ui.is_pressed(:char('c'), help: "choose witnesses") { app.open(:summons) }
   if ui.is_pressed(:char('?'), help: "help") { app.open(:help) }
@@ -58,6 +59,12 @@ pub fn show(edit app: App) {
       if ui.is_pressed(key) { app.walk(direction) }
     }
   }
+}
+
+// The key is listed only when it would work. At other times it's still taken, to say why not.
+pub fn offer_to_take_back(edit app: App) {
+  help = if app.inquiry.can_take_back() { "undo" } else { "" }
+  if ui.is_pressed(:char('u'), help: help) { app.take_back() }
 }
 
 // The day and the hour, and the sun's way across the sky at half an hour to a cell.
