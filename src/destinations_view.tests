@@ -1,4 +1,5 @@
 import ./cases { CaseNumber }
+import ./inquiry { Inquiry }
 import ./people { Person }
 import ./player { Player, every_key, on_the_first_morning }
 import ./routes
@@ -457,4 +458,85 @@ test "u isn't offered and does nothing on other screens" {
   screen = player.press("aaaag\r\x1b" + each("n", "c", "?", "g", choose_bed, "ct", "q"))
   before = player.app
   expect not player.is_offered_undo() and player.press("u") == screen and player.app == before
+}
+
+test "a slip that follows a lead can be taken back, and Ralph is then still to be met" {
+  var player = on_the_first_morning()
+  _ = player.press("aaaagj\r")
+  player.ask_about_the_marrow()
+  rows = player.rows("\x1bg")
+  expect player.press("\r").contains("Day 1 of 3, 8:56")
+  player.take_back(:ralph, "Day 1 of 3, 7:04", Spot { x: 22, y: 12 })
+  expect player.rows("g") == rows and player.press("\x1bc").count("not met") == 9
+}
+
+// These ask and stay, ask and leave, buy ale and stay, buy ale and leave, and go to bed.
+test "u is refused after a question, a jug of ale or a night" {
+  var player = on_the_first_morning()
+  _ = player.press("aaaagj\r" + each("\r\r", "\r\x1b", "b\r", "b\x1b", "\x1b{choose_bed}y\r"))
+  player.be_refused(no_journey)
+}
+
+test "u is refused while the stranger whom the journey found is summoned" {
+  var player = on_the_first_morning()
+  _ = player.press("aaaagj\r\x1b")
+  player.summon([:cuthbert])
+  _ = player.press("\x1b")
+  player.be_refused("That journey found you a witness. Dismiss them first.")
+  player.summon([:cuthbert])
+  _ = player.press("\x1b")
+  player.take_back(:cuthbert, "Day 1 of 3, 6:08", Spot { x: 32, y: 9 })
+}
+
+// A row is counted from the top of the list, and a witness among those who have been met.
+type Deed = go(row: u8) | undo | step | ask | ale | summon(witness: u8) | bed
+
+// Does one thing by its keys, and goes back to the map unless the three days are over.
+fn Player.perform(edit self, deed: Deed) {
+  inquiry = @app.inquiry
+  match deed {
+    :go(row) => {
+      rows = @rows("g")
+      _ = @press("j".repeat(row % rows.size) + "\r")
+    }
+    :undo => _ = @press("u")
+    :step => _ = @press("d")
+    :ask => if inquiry.neighbor() is not none { _ = @press("\r\r") }
+    :ale => if inquiry.neighbor() is not none { _ = @press("\rb") }
+    :summon(witness) => {
+      known = inquiry.met.keys().filter(person => not person.is_monk)
+      if not known.is_empty() { @summon([known[witness % known.size]]) }
+    }
+    :bed => _ = @press("{choose_bed}y")
+  }
+
+  while @app.screen is not :village and not @app.is_day_of_trial {
+    _ = @press(if @app.screen is :night { "\r" } else { "\x1b" })
+  }
+}
+
+// The model is a saved game, which a journey makes and any other use of the clock throws away.
+test "u goes back to the game as it was before the last journey" (hour: Hour, deeds: List<Deed>) {
+  var player = on_the_first_morning(), saved: Inquiry? = none
+  player.idle_until(1, hour, 40)
+  _ = player.press("aaaa")
+  for deed in deeds.first_items(16) {
+    before = player.app.inquiry
+    is_open = saved is some(game) and before.summoned.all(person => game.met.has(person))
+    expect player.press("x").contains("u undo") == is_open
+    player.perform(deed)
+    after = player.app.inquiry
+    if deed is :undo and is_open {
+      game = saved.take() else panic("it's open")
+      expect (after.spot, after.daylight, after.met) == (game.spot, game.daylight, game.met)
+      expect after.notebook == game.notebook and after.pennies == game.pennies
+      expect after.summoned == before.summoned and after.footprints.is_empty()
+    } else if deed is :undo {
+      expect after == before and player.app.refusal is not none
+    } else if after.daylight != before.daylight {
+      saved = if deed is :go(_) { before } else { none }
+    }
+
+    if player.app.is_day_of_trial { return }
+  }
 }
