@@ -14,6 +14,7 @@ It looks best on a dark background, and cuts off some text on a terminal smaller
 |-|-|
 | Arrows, WASD or HJKL | Walk, at 2 minutes a step. Walk into someone to talk. |
 | `g` | Open "Where to?". Enter goes straight to anyone who shows on the map, in the time that the quickest walk would take, or to bed. In the notebook, it opens with the speaker selected. |
+| `u` | Take back your last journey, from the map or a list of claims, if you have spent no time since. A first meeting at its end is taken back too, so if you have summoned that person, dismiss them first. |
 | Enter | Ask about the selected claim, which takes 30 minutes. |
 | `b` | Buy ale, to hear all that someone knows. It takes 2 hours and one of your 4 pennies. |
 | Esc | Leave a conversation or a list. |

@@ -51,7 +51,8 @@ pub fn help(edit app: App) {
     advice(
       "Search.",
       "Walk with the arrows, WASD or HJKL, at {Effort.step.minutes} minutes a step. Walk into someone to talk. "
-        + "People change their work at noon. Press g to go straight to anyone on the map, or to bed.",
+        + "People change their work at noon. Press g to go straight to anyone on the map, or to bed. "
+        + "Press u to take back your last journey, if you have spent no time since.",
     )
     advice(
       "Ask.",

@@ -22,6 +22,7 @@ test "the charges are read before the first day, and all of the advice fits the 
   expect screen.contains("on the cabbages:") and screen.contains("on the marrow:")
   expect player.press("?").contains("always clear her.")
   expect player.read().contains("Press g to go straight to anyone on the map, or to bed.")
+  expect player.read().contains("Press u to take back your last journey")
   expect player.press("\r").contains("Day 1 of 3, 6:00")
 }
 

@@ -19,6 +19,7 @@ const playthrough: List<(Text, Text)> = [
   ("g", "Where to?"),
   ("j\r", "all that Gilbert knows"),
   ("\x1b", "••"),
+  ("u", "You think better of going to Gilbert."),
   ("g\x1b[F\r", "Go to bed?"),
   ("y", "Night falls on day 1"),
   ("\r", "Day 2 of 3, 6:00"),
