@@ -257,12 +257,24 @@ pub fn App.travel(edit self, person: Person) {
   }
 
   claim identical(@inquiry.notebook, was.notebook) and @inquiry.pennies == was.pennies
+  claim inquiry.remembers_departure(was, @inquiry, person)
 
   @inquiry.travel(person) catch refusal { return @refuse(refusal) }
   @greet(person)
 }
 
 pub fn App.take_back(edit self) {
+  claim if (old @inquiry).can_take_back() {
+    @screen is :village
+      and @thought_better_of is some(person)
+      and inquiry.is_taken_back(old @inquiry, @inquiry, person)
+  } else {
+    @refusal is not none and identical(self, App { ..old self, refusal: @refusal })
+  }
+
+  claim identical(@inquiry.notebook, old @inquiry.notebook)
+  claim @inquiry.pennies == old @inquiry.pennies
+
   person = @inquiry.take_back() catch refusal { return @refuse(refusal) }
   (@screen, @thought_better_of) = (:village, person)
 }

@@ -71,9 +71,36 @@ pub type Inquiry {
     @met.has(company.person) and is_within_reach(@spot, company.post.spot)
   }
 
+  // A journey that can be taken back was made today. Nothing has been heard from anyone whom it
+  // found, and nobody who was known before it has been forgotten.
+  claim if @departure is some(departure) {
+    departure.daylight.day == @daylight.day
+      and departure.daylight.minute < @daylight.minute < 18 * 60
+      and @met.has_all(departure.met)
+      and every id in @notebook.heard {
+        departure.met.has(@case.statements[id].speaker) or is_charge(@case.statements[id])
+      }
+  }
+
+  // The chance to take a journey back lasts just as long as the clock stands still.
+  claim every method except [travel, take_back] {
+    if @daylight == old @daylight {
+      identical(@departure, old @departure)
+    } else {
+      @departure is none
+    }
+  }
+
+  // No time is ever given back in which something was learned or bought.
+  claim every method { time_gone_for_good(self) >= time_gone_for_good(old self) }
+  claim every method {
+    (identical(@notebook, old @notebook) and @pennies == old @pennies)
+      or time_gone_for_good(self) >= minutes_into_case(old @daylight) + 30
+  }
+
   claim every method { @case == old @case }
 
-  // Nothing else turns the clock back.
+  // Only taking back a journey turns the clock back.
   claim every method except [take_back] {
     @daylight.day > old @daylight.day
       or (@daylight.day == old @daylight.day and @daylight.minute >= old @daylight.minute)
@@ -117,6 +144,13 @@ pub type Inquiry {
     }
   }
 
+spec fn minutes_into_case(light: Daylight) -> Int { (light.day - 1) * 24 * 60 + light.minute }
+
+// The earliest time to which the clock could still be turned back.
+spec fn time_gone_for_good(inquiry: Inquiry) -> Int {
+  minutes_into_case(inquiry.departure?.daylight else inquiry.daylight)
+}
+
 spec fn is_charge(statement: Statement) -> Bool {
   statement.is_accusation and statement.speaker.is_monk
 }
@@ -131,7 +165,7 @@ pub fn Inquiry.new(take case: Case) -> Inquiry {
   claim result.case == old case and result.spot == village.lodging
   claim result.daylight.day == 1 and result.daylight.minute == 6 * 60
   claim result.met.is_empty() and result.summoned.is_empty() and result.company is none
-  claim result.pennies == 4
+  claim result.pennies == 4 and result.departure is none
   claim every person: Person {
     every topic: Size { not result.notebook.has_asked(person, topic) }
   }
@@ -201,6 +235,21 @@ pub fn Inquiry.people_to_find(self) -> List<Person> {
   Person.all.filter(person => leads.any(id => @case.statements[id].speaker == person))
 }
 
+// Whether a journey that took any time is now the last, and one that took none has left it as it
+// was.
+pub spec fn remembers_departure(before: Inquiry, after: Inquiry, person: Person) -> Bool {
+  if after.daylight == before.daylight {
+    identical(after.departure, before.departure) and after.spot == before.spot
+  } else {
+    identical(after.departure, some(Departure {
+      person,
+      spot: before.spot,
+      daylight: before.daylight,
+      met: before.met,
+    }))
+  }
+}
+
 // Goes to stand beside someone, and meets nobody on the way.
 pub fn Inquiry.travel(edit self, person: Person) {
   spec was = old self
@@ -217,6 +266,7 @@ pub fn Inquiry.travel(edit self, person: Person) {
   }
 
   claim @daylight.day == was.daylight.day and identical(@met, was.met)
+  claim remembers_departure(was, self, person)
 
   if not @people_on_map().has(person) { fail Refusal.not_found }
   journey = @ways().journey_to(person) else fail Refusal.not_today
@@ -232,11 +282,29 @@ pub fn Inquiry.travel(edit self, person: Person) {
 
 // A witness has to have been met, so the journey that found one stands until they're dismissed.
 pub fn Inquiry.can_take_back(self) -> Bool {
+  claim result
+    == (@departure is some(departure) and every person in @summoned { departure.met.has(person) })
+
   @departure is some(departure) and @summoned.all(person => departure.met.has(person))
+}
+
+// Whether all is as it was when the journey to this person set out, and the chance is used up.
+pub spec fn is_taken_back(before: Inquiry, after: Inquiry, person: Person) -> Bool {
+  before.departure is some(departure)
+    and person == departure.person
+    and after.spot == departure.spot
+    and after.daylight == departure.daylight
+    and identical(after.met, departure.met)
+    and after.footprints.is_empty()
+    and after.departure is none
 }
 
 // Undoes the last journey and any first meeting that it led to. Returns the person it went to.
 pub fn Inquiry.take_back(edit self) -> Person {
+  claim succeeds == (old self).can_take_back()
+  claim if fails { identical(self, old self) }
+  claim if succeeds { is_taken_back(old self, self, result) }
+
   departure = @departure else fail Refusal.no_journey
   if not @can_take_back() { fail Refusal.found_a_witness }
   (@spot, @daylight, @met) = (departure.spot, departure.daylight, departure.met)

@@ -49,6 +49,11 @@ pub fn show(edit app: App) {
     (old app).screen is :confirming_bed and last ui.is_pressed(:char('y')) returned true
   }
 
+  // A journey is taken back only by `u`, on the map or in a list of claims.
+  claim before App.take_back(_) {
+    (old app).screen is :village | :topics(_) and last ui.is_pressed(:char('u')) returned true
+  }
+
   // In "Where to?" and at its question, a key costs nothing unless it makes a journey or goes to
   // bed.
   claim if (old app).screen is :destinations {
