@@ -57,8 +57,8 @@ The notebook's forecast:
 The village, within one attempt at a case:
 - You can meet someone exactly when it's before dusk and you stand within one square of where they're at work. There's no other way to meet them.
 - At most three people are summoned, and they are all different villagers whom you have met. A summons or a dismissal takes no time, and nothing else changes the witnesses.
-- You move only by a step of one square onto open ground, which takes 2 minutes, by a journey, or by waking at the pound.
-- The clock never goes back or passes the third day. No day ends before dusk, unless you go to bed or begin the trial, and no step, question or jug of ale begins after dusk. The game is on the map only by day, so there's no way back to it after the third night.
+- You move only by a step of one square onto open ground, which takes 2 minutes, by making a journey or taking it back, or by waking at the pound.
+- The clock goes back only when you take back a journey, and never passes the third day. No day ends before dusk, unless you go to bed or begin the trial, and no step, question or jug of ale begins after dusk. The game is on the map only by day, so there's no way back to it after the third night.
 
 Journeys and bed:
 - "Where to?" lists just those who are in sight, have been met or have a lead to them, and a row has a lead exactly when you do.
@@ -66,6 +66,12 @@ Journeys and bed:
 - Going to someone ends at the time and place of their row, in conversation with them. You meet nobody else, and your notebook and pennies stay as they were.
 - Opening the list, looking through it, a refused journey and saying no to bed don't change the clock, your pennies, your notebook, your witnesses or where you stand. Nothing that anyone has to say makes a difference to the rows, beyond who is named in your notebook.
 - You go to bed early only when "Go to bed?" is up and you press `y`, which sets the clock to 18:00. Otherwise dusk comes only during a step, a question or a jug of ale.
+
+Taking back a journey:
+- It puts you on the map, on just the square and at just the time from which your last journey set out, with no footprints, and having met just those whom you had met then. Choosing someone who takes no time to reach is no journey.
+- It works exactly when that journey hasn't been taken back, the clock hasn't moved since it ended, and all of your witnesses were met before it. Only `u` does it, on the map or in a list of claims.
+- It leaves your notebook, pennies and witnesses as they are, and the clock never goes back to before something that you learned or bought.
+- When it's refused, nothing changes but the reason that's shown.
 
 The proofs are about calls that return. Apart from the judge, nothing is proved to finish, and indexes that aren't proved safe are checked as the game runs.
 
@@ -84,6 +90,7 @@ On drawn cases and on examples:
 - That no text is cut off at 80 by 24, and that the caption under the map names every lead.
 - That `t` puts the question, what it says, that all of it can be read at 80 by 24 and at 70 by 20, that `n` and Esc go back to the list, and that other keys leave it up.
 - How "Where to?" prints its rows, their order and which is selected, and that each can be reached at 70 by 20. That a journey makes straight for an afternoon place before it waits. The footprints, and what the question about bed says.
+- That the lines of keys offer `u` just when it would work, and what the screen says after it.
 - That the notebook has no lead but those that people gave you, and the statements that their words lead back to.
 - That the notebook and the list of witnesses show the proved forecast, and that no screen before the trial prints words that you haven't heard.
 - That each key does what it should, that the courtroom pages through every scene, and that a retry starts the same case afresh.
