@@ -29,8 +29,9 @@ test "the charges are read before the first day, and all of the advice fits the 
 type Columns = Int where 1 <= it <= 120
 type Rows = Int where 1 <= it <= 40
 
-// A visit gets random keys past the long walks, and into the conversations.
-type Move = key(u8) | visit(Person) | pace | resize(Columns, Rows)
+// A visit gets random keys past the long walks, and into the conversations. A journey
+// begins with four steps, which bring someone into sight from the pound.
+type Move = key(u8) | visit(Person) | journey | undo | pace | resize(Columns, Rows)
 
 test "no keys or sizes break the game's rules" (number: CaseNumber, moves: List<Move>) {
   var player = Player(number)
@@ -43,6 +44,8 @@ test "no keys or sizes break the game's rules" (number: CaseNumber, moves: List<
         player.session.send_event(events[choice % events.size])
       }
       :visit(person) => if not player.app.is_confirming_quit { player.visit(person) }
+      :journey => if player.app.screen is :village { _ = player.press("aaaag\r") }
+      :undo => _ = player.press("u")
       :pace => if player.app.screen is :village { _ = player.press("ad".repeat(60)) }
       :resize(columns, rows) => player.session.resize((columns, rows))
     }
