@@ -34,19 +34,21 @@ But Cuthbert also saw her at the pear tree, and you may not learn that until you
 
 ## What's proved
 
+These rules hold within one attempt at a case. What the screens print is only tested, apart from the verdict's heading, and so is that each key does its job. It isn't proved that the game never crashes or hangs.
+
 The judge and the trial:
 - The judge always finishes. He accepts a statement exactly when every challenge to it that was heard is defeated, and defeats one exactly when an accepted statement challenges it.
 - A circle of challenges stays unresolved, unless an accepted statement outside it challenges one of its members.
 - The pig is convicted exactly when an accusation is accepted, and found innocent exactly when every accusation that was heard is defeated. Otherwise the verdict is "not proven".
 - The court hears every statement of the monks and the witnesses, and nobody else's. The order of the witnesses never changes the verdict.
-- The trial that the courtroom holds is that hearing, of your case and just the witnesses whom you summoned. Its scenes swear the monks, then those witnesses in order, and nobody else. When it draws a verdict, the heading is that hearing's.
+- The courtroom swears the monks, then the witnesses whom you summoned, in order, and nobody else. The heading on its last page is the judge's verdict on their testimony.
 - The trial begins only when "Begin the trial?" is up and you press `y`. Putting the question changes only the screen, and while it's up no key changes the clock, your pennies, your notebook, your witnesses, where you stand or who is selected.
 
 Conversations:
 - The answer to a question or a jug of ale comes from the person whom you greeted, and the notebook takes down just the words that they tell you.
-- Someone who is asked about a claim keeps back nothing of their own that the judge would count as a challenge to it, if everyone testified. Each lead that they give is such a challenge, and none that they know of stays out of your notebook. Their answer is right about whether there's any challenge, and about whether one is still missing from your notebook.
+- Someone who is asked about a claim keeps back nothing of their own that the judge would count as a challenge to it, if everyone testified. Each lead that they give is such a challenge, and every challenge that they know of ends up in your notebook, as a statement or a lead. They're right about whether there's any challenge, and about whether your notebook still lacks even a lead to one.
 - A question takes 30 minutes and no money. It's answered exactly when you're with someone before dusk, haven't put it to them before, and it's about a claim that you have heard or a lead to them.
-- Ale takes 2 hours and a penny, and brings out all of that person's statements. It's sold exactly when you're with someone before dusk, have a penny, and haven't heard them out. You have four pennies, and never get another.
+- Ale takes 2 hours and a penny, and brings out all of that person's statements. It's sold exactly when you're with someone before dusk, have a penny, and haven't bought them a jug before, even if they have nothing new to tell. You have four pennies, and never get another.
 - A refused question or jug costs nothing and tells you nothing. After the charges, nothing else adds to the notebook, and nothing is ever taken out of it.
 
 The notebook's forecast:
@@ -54,7 +56,7 @@ The notebook's forecast:
 - Nothing that you haven't heard makes a difference to its verdict or its marks.
 - If the monks and your witnesses have no more to say, the trial has the same verdict.
 
-The village, within one attempt at a case:
+The village:
 - You can meet someone exactly when it's before dusk and you stand within one square of where they're at work. There's no other way to meet them.
 - At most three people are summoned, and they are all different villagers whom you have met. A summons or a dismissal takes no time, and nothing else changes the witnesses.
 - You move only by a step of one square onto open ground, which takes 2 minutes, by making a journey or taking it back, or by waking at the pound.
@@ -62,18 +64,16 @@ The village, within one attempt at a case:
 
 Journeys and bed:
 - "Where to?" lists just those who are in sight, have been met or have a lead to them, and a row has a lead exactly when you do.
-- A row's journey goes only by waits and by steps that you could take by hand, at 2 minutes each. It ends before dusk, beside where that person is then at work, and no way of walking and waiting gets there sooner. A row has no journey only if no such way gets there before dusk.
+- A row's journey goes only by waits and by steps that you could take by hand, at 2 minutes each. It ends before dusk, beside where that person is then at work, and no way of walking and waiting gets there sooner. Someone is out of reach for today only if no such way gets there before dusk.
 - Going to someone ends at the time and place of their row, in conversation with them. You meet nobody else, and your notebook and pennies stay as they were.
-- Opening the list, looking through it, a refused journey and saying no to bed don't change the clock, your pennies, your notebook, your witnesses or where you stand. Nothing that anyone has to say makes a difference to the rows, beyond who is named in your notebook.
+- Opening the list, looking through it, a refused journey and saying no to bed don't change the clock, your pennies, your notebook, your witnesses or where you stand. The rows give away nothing of what anyone has to say, beyond what's in your notebook.
 - You go to bed early only when "Go to bed?" is up and you press `y`, which sets the clock to 18:00. Otherwise dusk comes only during a step, a question or a jug of ale.
 
 Taking back a journey:
 - It puts you on the map, on just the square and at just the time from which your last journey set out, with no footprints, and having met just those whom you had met then. Choosing someone who takes no time to reach is no journey.
 - It works exactly when that journey hasn't been taken back, the clock hasn't moved since it ended, and all of your witnesses were met before it. Only `u` does it, on the map or in a list of claims.
-- It leaves your notebook, pennies and witnesses as they are, and the clock never goes back to before something that you learned or bought.
+- It leaves your notebook, pennies and witnesses as they are, and it never gives back the time of a question or a jug of ale.
 - When it's refused, nothing changes but the reason that's shown.
-
-The proofs are about calls that return. Apart from the judge, nothing is proved to finish, and indexes that aren't proved safe are checked as the game runs.
 
 ## What's checked on every deal
 
