@@ -15,3 +15,16 @@ Both are gaps that NOTES.md names.
 2. **`u` forgets a first meeting.** In case 9, press Left four times, go to Cuthbert and press `u`. Summoning him is then refused with "You can't summon someone whom you haven't met." If he was summoned first, `u` is refused until he's dismissed. The ticket says that `u` costs nothing, and has neither rule. It's the second open question in NOTES.md.
 
 The other two limits that README.md gives are as you've already decided: the scripted advocate loses 80 of the 999 cases, such as 4, 37 and 68, and a terminal smaller than 80 by 24 cuts off some text.
+
+## 2027-01-09, at 5a9341c
+
+I found no bug. I looked where the review above didn't: at lost and doubtful trials, at whether the screens tell the truth, and at odd terminals.
+
+### What I tried
+- A whole game of each of the 999 cases, by keys at 80 by 24, with the screens compared against a throwaway model of the rules that has its own judge and its own search for journeys. That covered the clock and purse, who shows on the map, the rows of "Where to?" and their order, about 31,000 answers, ale, the notebook's marks and forecast, and the witnesses' tallies. They all agreed, and a slip that I planted in a copy was caught.
+- The trial of each of those games (759 guilty, 234 not proven, 6 innocent), page by page, and going back from each ruling. The testimony was whole, the right remarks were set aside, and the judge accepted or defeated a claim only on rulings that he had already made aloud. A retry or the next case then began afresh. No two numbers give the same case.
+- In the built program: SIGHUP, SIGTERM, SIGINT and SIGQUIT, closing the window, redirected input or output, terminals of 0 by 0 and 1000 by 500, `TERM=dumb`, `NO_COLOR`, the C locale, a terminal's replies, function keys, bad UTF-8, 400 keys at once, doubled keys at bed, night and the verdict, and the case after 999. Nothing hung, stray input cost no time, and the terminal was put back after each signal.
+
+### For the owner to decide
+The two questions about `u` above are still open. There is one more, which is small, and breaks no rule.
+1. **A doubled Enter on the third night can dismiss a witness.** In case 9, summon Cuthbert from the list of witnesses, go to bed three times, and press Enter twice at "Night falls on day 3". The first opens the list with him still selected, and the second dismisses him. The list and "Begin the trial?" both show it, and he can be summoned again for nothing.
