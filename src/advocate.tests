@@ -4,29 +4,13 @@ import ./court { Verdict }
 import ./inquiry { Inquiry }
 import ./people { Person }
 import ./routes
-import ./village
 
-// Returns false if night falls on the way.
-fn Inquiry.go_to(edit self, person: Person) -> Bool {
-  while not @daylight.is_dark() {
-    steps = @route_to(person)
-    if steps.is_empty() {
-      @greet(person)
-      return true
-    }
-
-    shift = @daylight.shift()
-    for direction in steps {
-      if @daylight.shift() == shift { _ = @walk(direction) }
-    }
-  }
-
-  false
-}
-
-fn Inquiry.route_to(self, person: Person) -> List<village.Direction> {
-  routes.route(@spot, @post_of(person).spot, @daylight.shift())
-    else panic("everyone can be reached")
+// Walks to someone by hand and greets them. Returns false if night falls on the way.
+fn Inquiry.visit(edit self, person: Person) -> Bool {
+  for direction in routes.steps_to(self, person) { _ = @walk(direction) }
+  if @daylight.is_dark() { return false }
+  @greet(person)
+  true
 }
 
 fn Inquiry.nearest(self, choices: [Person]) -> Person? {
@@ -70,7 +54,7 @@ fn Inquiry.promising_witnesses(self) -> List<Person>? {
 fn Inquiry.act(edit self, buys_ale: Bool) -> Bool {
   curious = Person.all.filter(person => @next_question(person) is not none)
   if (@nearest(@people_to_find()) else @nearest(curious)) is some(person) {
-    if not @go_to(person) { return true }
+    if not @visit(person) { return true }
     while not @daylight.is_dark() and @next_question(person) is some(topic) { _ = @ask(topic) }
     return true
   }
@@ -78,7 +62,7 @@ fn Inquiry.act(edit self, buys_ale: Bool) -> Bool {
   if not buys_ale or @pennies == 0 { return false }
   trio = @promising_witnesses() else return false
   person = @nearest(trio.filter(each => not @notebook.drained.has(each))) else return false
-  if @go_to(person) { _ = @buy_ale() }
+  if @visit(person) { _ = @buy_ale() }
   true
 }
 
@@ -116,7 +100,7 @@ test "an advocate who never hears a witness out is often undone by one" {
 test "an advocate who knows whom to look for can summon them in time" (number: CaseNumber) {
   var inquiry = Inquiry.new(cases.deal(number))
   for person in copy inquiry.case.solution {
-    expect inquiry.go_to(person)
+    expect inquiry.visit(person)
     inquiry.summon(person)
   }
 
@@ -131,7 +115,7 @@ test "any three villagers can be reached and summoned on the first day" {
       for k in 0..j {
         var inquiry = copy start
         for person in [people.villagers[i], people.villagers[j], people.villagers[k]] {
-          expect inquiry.go_to(person)
+          expect inquiry.visit(person)
           inquiry.summon(person)
         }
 

@@ -105,7 +105,7 @@ test "a lead comes first in its group, but not before anyone who can be reached"
 }
 
 // From the list, selects this person's row and presses Enter.
-fn Player.go_to(edit self, person: Person) -> Text {
+fn Player.journey_to(edit self, person: Person) -> Text {
   row = @rows().find_where(words => words.starts_with(person.called)) else panic("not listed")
   @read("\x1b[H" + "j".repeat(row) + "\r")
 }
@@ -123,7 +123,7 @@ test "a lead can be followed, and nobody is met on the way" {
   _ = player.press("aaaagj\r")
   player.ask_about_the_marrow()
   expect player.rows("\x1bg") == ["Ralph sheepfold 8:56 a lead", "Cuthbert forge now", "Go to bed"]
-  screen = player.go_to(:cuthbert)
+  screen = player.journey_to(:cuthbert)
   expect screen.contains("Day 1 of 3, 7:04") and screen.contains("all that Cuthbert knows")
   expect player.selection("\x1bg\r").contains("Ralph has something to say ◄ ask this")
   expect player.press("").contains("Day 1 of 3, 8:56")
@@ -134,7 +134,7 @@ test "a lead can be followed, and nobody is met on the way" {
 test "someone who is waited for is found at their afternoon work" (number: CaseNumber) {
   var player = knowing_everyone(number, 10, 40)
   _ = player.press("g")
-  screen = player.go_to(:maud)
+  screen = player.journey_to(:maud)
   expect screen.contains("Day 2 of 3, 12:00") and screen.contains("is delivering candles")
 }
 
@@ -144,9 +144,9 @@ test "a journey that would end at dusk is refused, and one just before it leaves
   var player = knowing_everyone(number, 17, 40)
   rows = player.rows("g")
   before = player.app.inquiry
-  expect player.go_to(:joan).contains("You couldn't get there before dusk.")
+  expect player.journey_to(:joan).contains("You couldn't get there before dusk.")
   expect player.rows() == rows and player.app.inquiry == before
-  screen = player.go_to(:edith)
+  screen = player.journey_to(:edith)
   expect screen.contains("Day 2 of 3, 17:58") and screen.contains("all that Edith knows")
   expect player.read("\r").contains("You ask about")
   expect player.press("\r").contains("Night falls on day 2")
@@ -224,7 +224,7 @@ test "each journey ends when and where its row said, and changes nothing else" (
   for call in calls.first_items(8) {
     rows = player.rows("g")
     before = player.app.inquiry
-    screen = player.go_to(call.person)
+    screen = player.journey_to(call.person)
     after = player.app.inquiry
     row = rows.first_where(words => words.starts_with(call.person.called)) else panic("all are met")
     if row.contains("not today") {
@@ -354,7 +354,7 @@ test "u takes a journey back from the list of claims" (number: CaseNumber) {
   var player = knowing_everyone(number, 6, 0)
   map = player.press("")
   expect player.rows("g").has("Ralph sheepfold 7:18")
-  expect player.go_to(:ralph).contains("Day 2 of 3, 7:18")
+  expect player.journey_to(:ralph).contains("Day 2 of 3, 7:18")
   player.take_back(:ralph, "Day 2 of 3, 6:00", village.lodging)
   expect player.rows("g").has("Ralph sheepfold 7:18") and player.press("\x1b") == map
 }
@@ -362,9 +362,9 @@ test "u takes a journey back from the list of claims" (number: CaseNumber) {
 test "only the last journey is taken back, and only once" (number: CaseNumber) {
   var player = knowing_everyone(number, 6, 0)
   expect player.rows("g").has("Cuthbert forge 6:34")
-  _ = player.go_to(:cuthbert)
+  _ = player.journey_to(:cuthbert)
   expect player.rows("\x1bg").has("Edith pond 7:24")
-  _ = player.go_to(:edith)
+  _ = player.journey_to(:edith)
   _ = player.press("\x1bn\x1b?\x1bg\x1b")
   player.take_back(:edith, "Day 2 of 3, 6:34", Spot { x: 22, y: 12 })
   player.be_refused(no_journey)
@@ -376,16 +376,16 @@ test "choosing someone who is beside me leaves the journey before it as the last
 ) {
   var player = knowing_everyone(number, 6, 0)
   _ = player.press("g")
-  _ = player.go_to(:cuthbert)
+  _ = player.journey_to(:cuthbert)
   expect player.rows("\x1bg").has("Cuthbert forge now")
-  _ = player.go_to(:cuthbert)
+  _ = player.journey_to(:cuthbert)
   player.take_back(:cuthbert, "Day 2 of 3, 6:00", village.lodging)
 }
 
 test "a step by hand ends the chance to take a journey back" (number: CaseNumber) {
   var player = knowing_everyone(number, 6, 0)
   _ = player.press("g")
-  _ = player.go_to(:cuthbert)
+  _ = player.journey_to(:cuthbert)
   _ = player.press("\x1b\x1b[C")
   player.be_refused(no_journey)
   expect player.press("").contains("Day 2 of 3, 6:36")
@@ -396,7 +396,7 @@ test "taking back a journey past noon puts everyone at their morning work" (numb
   var player = knowing_everyone(number, 11, 20)
   map = player.press("")
   expect player.rows("g").has("Agnes mill 12:18")
-  _ = player.go_to(:agnes)
+  _ = player.journey_to(:agnes)
   expect not player.press("\x1b").contains("alehouse▐A")
   player.take_back(:agnes, "Day 2 of 3, 11:20", village.lodging)
   expect player.press("").contains("alehouse▐A") and player.press("x") == map
@@ -407,7 +407,7 @@ test "a journey that was all waiting can be taken back" (number: CaseNumber) {
   spot = village.post(:maud, :afternoon).spot.toward(:south).toward(:west)
   player.stand_at(spot, 11, 42)
   expect player.rows("g").has("Maud church 12:00")
-  expect player.go_to(:maud).contains("Day 2 of 3, 12:00") and player.app.inquiry.spot == spot
+  expect player.journey_to(:maud).contains("Day 2 of 3, 12:00") and player.app.inquiry.spot == spot
   player.take_back(:maud, "Day 2 of 3, 11:42", spot)
 }
 
@@ -430,7 +430,7 @@ test "after taking back a journey at the end of the day, I can make another" (nu
   var player = knowing_everyone(number, 17, 40)
   for (person, place) in [(Person.edith, "church"), (:thurstan, "forge")] {
     expect player.rows("g").has("{person.called} {place} 17:58")
-    expect player.go_to(person).contains("Day 2 of 3, 17:58")
+    expect player.journey_to(person).contains("Day 2 of 3, 17:58")
     player.take_back(person, "Day 2 of 3, 17:40", village.lodging)
   }
 }

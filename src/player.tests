@@ -53,31 +53,18 @@ table key_for(direction: Direction) -> Str {
   :east  => "d"
 }
 
-// Walks to someone and starts to talk, unless night falls first.
+// From the map, walks to someone by the keys and starts to talk, unless night falls first.
 pub fn Player.visit(edit self, person: Person) {
-  while @app.screen is :village {
-    inquiry = @app.inquiry
-    shift = inquiry.daylight.shift()
-    goal = inquiry.post_of(person).spot
-    steps = routes.route(inquiry.spot, goal, shift) else panic("everyone can be reached")
-    if steps.is_empty() { _ = @press("\r") }
-    for direction in steps {
-      if @app.inquiry.daylight.shift() == shift { _ = @press(key_for(direction)) }
-    }
-  }
+  if @app.screen is not :village { return }
+  for direction in routes.steps_to(@app.inquiry, person) { _ = @press(key_for(direction)) }
+  if @app.screen is :village { _ = @press("\r") }
 }
 
 // The same, but with no keys and nothing drawn on the way, which is many times quicker.
 pub fn Player.hurry_to(edit self, person: Person) {
-  while @app.screen is :village {
-    shift = @app.inquiry.daylight.shift()
-    steps = routes.route(@app.inquiry.spot, @app.inquiry.post_of(person).spot, shift)
-      else panic("everyone can be reached")
-    if steps.is_empty() { @app.greet(person) }
-    for direction in steps {
-      if @app.inquiry.daylight.shift() == shift { @app.walk(direction) }
-    }
-  }
+  if @app.screen is not :village { return }
+  for direction in routes.steps_to(@app.inquiry, person) { @app.walk(direction) }
+  if @app.screen is :village { @app.greet(person) }
 }
 
 // Hurries to each of these people in turn, and leaves without asking them anything.

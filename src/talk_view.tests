@@ -234,8 +234,7 @@ test "people are described at the work where they were found" (
 ) {
   var player = Player(42)
   player.begin()
-  route = routes.route(village.lodging, village.post(person, :morning).spot, :morning)
-    else panic("everyone can be reached")
+  route = routes.steps_to(player.app.inquiry, person)
   spare_steps = (daylight.noon - time_left - daylight.dawn) / Effort.step.minutes - route.size
   _ = player.press("da".repeat(spare_steps / 2))
   player.visit(person)

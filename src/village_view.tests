@@ -74,10 +74,7 @@ test "the caption names every lead, and where they are now" (
     if player.app.screen is :night { _ = player.press("\r") }
   }
 
-  start = player.app.inquiry
-  steps = routes.route(start.spot, start.post_of(goal).spot, start.daylight.shift())
-    else panic("everyone can be reached")
-  for direction in steps.first_items(20) {
+  for direction in routes.steps_to(player.app.inquiry, goal).first_items(20) {
     player.app.walk(direction)
     inquiry = player.app.inquiry
     if player.app.screen is not :village { return }
