@@ -1,12 +1,11 @@
 import ./cases { CaseNumber }
 import ./people { Person }
-import ./player { Player }
+import ./player { Player, on_the_first_morning }
 import ./statements { Statement }
 
 // In case 9, Cuthbert answers the first charge, and restores what Ralph says about the third.
 fn after_asking_cuthbert() -> Player {
-  var player = Player(9)
-  player.begin()
+  var player = on_the_first_morning()
   player.visit(:cuthbert)
   _ = player.press("\r\x1b")
   player
@@ -108,8 +107,7 @@ test "until the trial, the screens go by the notebook alone" (
   calls: List<Call>,
 ) {
   set_time_limit(120s)
-  var player = Player(number), witnesses = List<Person>()
-  player.begin()
+  var player = on_the_first_morning(number), witnesses = List<Person>()
   for call in calls.first_items(6) {
     person = match call.whom {
       :anyone(anyone) => anyone
@@ -152,8 +150,7 @@ test "witnesses who have been heard out may promise an acquittal, or only a doub
     (5, [Person.cuthbert, :edith, :thurstan], "she would go free, on a doubt."),
   )
 
-  var player = Player(number)
-  player.begin()
+  var player = on_the_first_morning(number)
   for person in witnesses {
     player.hurry_to(person)
     _ = player.press("b\x1b")

@@ -29,12 +29,10 @@ pub fn Player.press(edit self, keys: Str) -> Text {
   screen
 }
 
-// Goes from the title page to the first morning.
-pub fn Player.begin(edit self) { _ = @press("\r\r") }
-
-pub fn on_the_first_morning(number: CaseNumber = 9) -> Player {
-  var player = Player(number)
-  player.begin()
+// A game that has gone past the title page and the charges.
+pub fn on_the_first_morning(number: CaseNumber = 9, size: (Int, Int) = (80, 24)) -> Player {
+  var player = Player(number, size)
+  _ = player.press("\r\r")
   player
 }
 

@@ -1,20 +1,18 @@
 import ./cases
 import ./court
 import ./people
-import ./player { Player }
+import ./player { Player, on_the_first_morning }
 import ./routes
 
 // In case 9, Cuthbert and Maud answer the first charge, and Cuthbert has an accusation of his own.
 fn with_cuthbert() -> Player {
-  var player = Player(9)
-  player.begin()
+  var player = on_the_first_morning()
   player.visit(:cuthbert)
   player
 }
 
 test "walking into someone starts a conversation about the charges" {
-  var player = Player(9)
-  player.begin()
+  var player = on_the_first_morning()
   screen = player.press("a".repeat(6) + "sss" + "a".repeat(3) + "s" + "a".repeat(6) + "w")
   expect screen.contains("Cuthbert the smith is hitting something")
   expect screen.count("worth asking") == 3
@@ -36,8 +34,7 @@ test "ale brings out a witness's own accusation" {
 }
 
 test "an answer that runs past dusk is still shown" {
-  var player = Player(9)
-  player.begin()
+  var player = on_the_first_morning()
   expect player.press("da".repeat(150)).contains("16:00")
   player.visit(:cuthbert)
   expect player.press("b").contains("it all comes out")
@@ -49,8 +46,7 @@ test "five statements, one for each tale in a case, fit on one screen" {
     statements = cases.deal(number).statements
     talker = people.villagers.first_where(person => court.said_by(statements, person).size == 5)
       else continue
-    var player = Player(number)
-    player.begin()
+    var player = on_the_first_morning(number)
     player.visit(talker)
     expect player.press("b").count("”") == 5
     return
@@ -71,8 +67,7 @@ fn Player.ask_about(edit self, gist: Str) -> Text {
 }
 
 fn after_ale_with(person: Person, number: cases.CaseNumber) -> Player {
-  var player = Player(number)
-  player.begin()
+  var player = on_the_first_morning(number)
   player.visit(person)
   _ = player.press("b")
   player
@@ -115,8 +110,7 @@ test "someone whose claim is denied tells it when they're asked about the denial
 }
 
 test "nobody calls a denial undisputed" {
-  var player = Player(2)
-  player.begin()
+  var player = on_the_first_morning(2)
   player.visit(:edith)
   _ = player.ask_about("bean flowers")
   player.leave_for(:agnes)
@@ -140,8 +134,7 @@ test "someone who gets an ordinary reply doesn't dispute it" {
 }
 
 test "a reply to a denial is hinted at while it isn't in the notebook" {
-  var player = Player(42)
-  player.begin()
+  var player = on_the_first_morning(42)
   player.visit(:cuthbert)
   _ = player.ask_about("eating the cabbages")
   player.leave_for(:joan)
@@ -207,8 +200,7 @@ test "people agree with the judge about who contradicts a claim" (
 }
 
 test "someone stays at their morning's work until the conversation is over" {
-  var player = Player(42)
-  player.begin()
+  var player = on_the_first_morning(42)
   _ = player.press("da".repeat(60))
   player.visit(:cuthbert)
   expect player.press("").contains("Day 1 of 3, 10:34")
@@ -232,8 +224,7 @@ test "people are described at the work where they were found" (
   time_left: MinutesToNoon,
   moves: List<TalkMove>,
 ) {
-  var player = Player(42)
-  player.begin()
+  var player = on_the_first_morning(42)
   route = routes.steps_to(player.app.inquiry, person)
   spare_steps = (daylight.noon - time_left - daylight.dawn) / Effort.step.minutes - route.size
   _ = player.press("da".repeat(spare_steps / 2))

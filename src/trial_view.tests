@@ -1,15 +1,15 @@
 import random
 import ./cases { CaseNumber }
 import ./court { Hearing }
+import ./inquiry { Inquiry }
 import ./judge { Finding }
 import ./people
-import ./player { Player }
+import ./player { Player, on_the_first_morning }
 import ./statements { Statement }
 
 // Meets these people, summons them without asking them anything, and begins the trial.
 fn in_court(witnesses: [Person], number: CaseNumber = 9) -> Player {
-  var player = Player(number)
-  player.begin()
+  var player = on_the_first_morning(number)
   for person in witnesses {
     player.visit(person)
     _ = player.press("\x1b")
@@ -43,8 +43,7 @@ test "the right witnesses clear her, in either order" {
 
 test "the witnesses are sworn in the order that the question gave" {
   witnesses = [Person.ralph, :agnes, :cuthbert]
-  var player = Player(9)
-  player.begin()
+  var player = on_the_first_morning()
   player.meet([:agnes, :cuthbert, :ralph])
   player.summon(witnesses)
   screen = player.read("t")
@@ -70,8 +69,7 @@ test "an accusation that hangs on a circle doesn't stand, and she goes free as n
 }
 
 test "after the third night, there's no way back to the village" {
-  var player = Player(9)
-  player.begin()
+  var player = on_the_first_morning()
   for _ in 0..3 { _ = player.press("ad".repeat(180) + "\r") }
   expect player.press("\x1b").contains("The morning of the trial")
   expect player.press("n").contains("Notebook")
@@ -79,8 +77,7 @@ test "after the third night, there's no way back to the village" {
 }
 
 test "on the morning of the trial, the witnesses can still be changed" {
-  var player = Player(9)
-  player.begin()
+  var player = on_the_first_morning()
   for person in [Person.agnes, :cuthbert] {
     player.hurry_to(person)
     _ = player.press("\x1b")
@@ -96,9 +93,8 @@ test "on the morning of the trial, the witnesses can still be changed" {
 }
 
 test "a retry has the same case, and none of what was learned or spent" (number: CaseNumber) {
-  var player = Player(number)
-  fresh = player.app.inquiry
-  player.begin()
+  var player = on_the_first_morning(number)
+  fresh = Inquiry.new(cases.deal(number))
   player.hurry_to(:cuthbert)
   _ = player.press("\r\rb\x1b")
   player.summon([:cuthbert])
@@ -117,8 +113,7 @@ test "after the verdict, a solution can be seen and the case tried again" {
 test "the solution that's shown has three names, and every accusation defeated" (
   number: CaseNumber,
 ) {
-  var player = Player(number)
-  player.begin()
+  var player = on_the_first_morning(number)
   screen = player.read("cty" + " ".repeat(50) + "v")
   statements = player.app.inquiry.case.statements
   heading = screen.cut_text("✗").0
@@ -131,8 +126,7 @@ test "the solution that's shown has three names, and every accusation defeated" 
 }
 
 test "the case after the last is the first" {
-  var player = Player(cases.case_count)
-  player.begin()
+  var player = on_the_first_morning(cases.case_count)
   expect player.press("cty" + " ".repeat(50) + "n").contains("Case 1:")
 }
 
@@ -213,7 +207,8 @@ test "the trial hears those who were summoned, and shows the court's rulings" (
   seed: Int,
 ) {
   set_time_limit(120s)
-  var player = Player(number), rng = random.new(seed), villagers = copy people.villagers
+  var player = on_the_first_morning(number)
+  var rng = random.new(seed), villagers = copy people.villagers
   count = if wanted is :guilty { size } else { 3 }
   for _ in 0..300 {
     rng.shuffle(edit villagers)
@@ -223,7 +218,6 @@ test "the trial hears those who were summoned, and shows the court's rulings" (
 
   // One more villager is met and summoned, and then dismissed.
   (witnesses, dismissed) = (villagers[..count], villagers[count])
-  player.begin()
   for person in villagers[..count + 1] {
     player.hurry_to(person)
     if player.app.screen is :night {

@@ -1,6 +1,6 @@
 import ./cases { CaseNumber }
 import ./people { Person }
-import ./player { Player }
+import ./player { Player, on_the_first_morning }
 
 test "the title page introduces the client" {
   var player = Player(9)
@@ -8,8 +8,7 @@ test "the title page introduces the client" {
 }
 
 test "quitting in the middle of a case has to be confirmed" {
-  var player = Player(9)
-  player.begin()
+  var player = on_the_first_morning()
   expect player.press("q").contains("Abandon your client?")
   expect not player.press("n").contains("Abandon") and not player.session.has_quit()
   _ = player.press("qy")
@@ -34,8 +33,7 @@ type Rows = Int where 1 <= it <= 40
 type Move = key(u8) | visit(Person) | journey | undo | pace | resize(Columns, Rows)
 
 test "no keys or sizes break the game's rules" (number: CaseNumber, moves: List<Move>) {
-  var player = Player(number)
-  player.begin()
+  var player = on_the_first_morning(number)
   for move in moves.first_items(40) {
     before = player.app.inquiry
     match move {

@@ -3,14 +3,8 @@ import ./court
 import ./player { Player, on_the_first_morning }
 import ./routes
 
-fn outside(size: (Int, Int) = (80, 24)) -> Player {
-  var player = Player(1, size)
-  player.begin()
-  player
-}
-
 test "arrows, WASD and HJKL all walk, and the clock follows" {
-  var player = outside()
+  var player = on_the_first_morning(1)
   expect player.press("\x1b[A\x1b[Dah").contains("Day 1 of 3, 6:08")
   expect player.app.inquiry.spot == Spot { x: 33, y: 8 }
 }
@@ -24,7 +18,7 @@ test "each walking key goes its own way" {
   )
 
   for key in keys {
-    var player = outside()
+    var player = on_the_first_morning(1)
 
     // This starts from the crossroads, where every way is open.
     _ = player.press("w" + "a".repeat(8) + key)
@@ -42,8 +36,7 @@ test "the map shows those who are near, have been met or have a lead" (
   first: Person,
   second: Person,
 ) {
-  var player = Player(number)
-  player.begin()
+  var player = on_the_first_morning(number)
   player.hurry_to(first)
   _ = player.press("b\x1b")
   player.hurry_to(second)
@@ -66,8 +59,7 @@ test "the caption names every lead, and where they are now" (
   goal: Person,
 ) {
   set_time_limit(120s)
-  var player = Player(number)
-  player.begin()
+  var player = on_the_first_morning(number)
   for person in drinkers {
     player.hurry_to(person)
     _ = player.press("b\x1b")
@@ -90,8 +82,7 @@ test "the caption names every lead, and where they are now" (
 }
 
 test "no lead is cut off when there are many people in sight" {
-  var player = Player(9)
-  player.begin()
+  var player = on_the_first_morning()
   player.visit(:agnes)
   screen = player.read("b\x1bs")
   expect screen.contains("Cuthbert the smith, Hawise the baker. Leads: Brother Odo (abbey), ")
@@ -99,21 +90,21 @@ test "no lead is cut off when there are many people in sight" {
 }
 
 test "people appear only when they're near" {
-  var player = outside()
+  var player = on_the_first_morning(1)
   expect not player.press("w").contains("A")
   screen = player.press("a".repeat(20))
   expect screen.contains("alehouse▐A") and screen.contains("Agnes the alewife")
 }
 
 test "the map scrolls on a small terminal" {
-  var player = outside((40, 12))
+  var player = on_the_first_morning(1, (40, 12))
   screen = player.press("w" + "d".repeat(40))
   expect screen.contains("@") and not screen.contains("pound")
   expect screen.contains("Day 1 of 3, 7:22   4 pennies")
 }
 
 test "dusk ends the day, however long a key is held" {
-  var player = outside()
+  var player = on_the_first_morning(1)
   expect player.press("ad".repeat(200)).contains("Night falls on day 1")
   expect player.press("\r").contains("Day 2 of 3, 6:00")
 }
