@@ -1,12 +1,10 @@
 import ./cases { CaseNumber }
 import ./inquiry { Inquiry }
+import ./keyboard { choose_bed, choose_row, every_key, sleep_until_morning }
 import ./people { Person }
-import ./player { Player, every_key, on_the_first_morning }
+import ./player { Player, on_the_first_morning }
 import ./routes
 import ./village { Spot }
-
-// From the map, this opens the list and chooses its last row.
-const choose_bed = "g\x1b[F\r"
 
 // Every word on the screen, so that a test also shows what the question leaves unsaid.
 fn question(stakes: Str) -> Text { "Go to bed? {stakes} y go to bed n go back escape go back" }
@@ -24,7 +22,7 @@ fn knowing_everyone(number: CaseNumber, hour: Int, minute: Int) -> Player {
   var player = on_the_first_morning(number)
   player.meet([:bede, :odo, :agnes, :hawise, :thurstan, :cuthbert])
   player.meet([:edith, :joan, :maud, :ralph, :gilbert, :wat])
-  _ = player.press("{choose_bed}y\r")
+  _ = player.press(sleep_until_morning)
   player.idle_until(2, hour, minute)
   expect player.app.inquiry.met.size == 12 and player.app.inquiry.spot == village.lodging
   player
@@ -98,7 +96,7 @@ test "a lead comes first in its group, but not before anyone who can be reached"
   player.hurry_to(:cuthbert)
   player.ask_about_the_marrow()
   expect player.rows("\x1bg")[..2] == ["Ralph sheepfold 8:56 a lead", "Cuthbert forge now"]
-  _ = player.press("\x1b{choose_bed}y\r")
+  _ = player.press("\x1b{sleep_until_morning}")
   player.idle_until(3, 17, 40)
   expect player.rows("g")[..4]
     == ["Edith church 17:58", "Thurstan forge 17:58", "Ralph not today a lead", "Agnes not today"]
@@ -107,7 +105,7 @@ test "a lead comes first in its group, but not before anyone who can be reached"
 // From the list, selects this person's row and presses Enter.
 fn Player.journey_to(edit self, person: Person) -> Text {
   row = @rows().find_where(words => words.starts_with(person.called)) else panic("not listed")
-  @read("\x1b[H" + "j".repeat(row) + "\r")
+  @read(choose_row(row))
 }
 
 test "Enter goes to someone at once, and opens the conversation" {
@@ -198,7 +196,7 @@ test "g in the notebook opens the list with the speaker selected" {
 test "on the morning of the trial, g does nothing and isn't offered" (number: CaseNumber) {
   var player = on_the_first_morning(number)
   player.meet([:odo, :bede])
-  expect player.press("{choose_bed}y\r".repeat(3)).contains("The morning of the trial")
+  expect player.press(sleep_until_morning.repeat(3)).contains("The morning of the trial")
   screen = player.press(each("", "n"))
   before = player.app
   expect not screen.contains(" g ") and player.press("g") == screen and player.app == before
@@ -278,11 +276,10 @@ test "bed asks first, and y ends the day with nothing else lost" (number: CaseNu
 
 test "going to bed keeps the pennies, the notebook and the witnesses" (number: CaseNumber) {
   var player = on_the_first_morning(number)
-  player.hurry_to(:agnes)
-  _ = player.press("b\x1b")
+  player.buy_ale_for([:agnes])
   player.summon([:agnes])
   notebook = player.app.inquiry.notebook
-  expect player.press("\x1b{choose_bed}y\r").contains("Day 2 of 3, 6:00   3 pennies")
+  expect player.press("\x1b{sleep_until_morning}").contains("Day 2 of 3, 6:00   3 pennies")
   expect player.app.inquiry.notebook == notebook and player.app.inquiry.summoned == [:agnes]
 }
 
@@ -404,26 +401,14 @@ test "taking back a journey past noon puts everyone at their morning work" (numb
 
 test "a journey that was all waiting can be taken back" (number: CaseNumber) {
   var player = knowing_everyone(number, 6, 0)
-  spot = village.post(:maud, :afternoon).spot.toward(:south).toward(:west)
-  player.stand_at(spot, 11, 42)
+  church = village.post(:maud, :afternoon).spot
+  steps = routes.route(village.lodging, church, :morning) else panic("the church can be reached")
+  for direction in steps { player.app.walk(direction) }
+  player.idle_until(2, 11, 42)
+  spot = church.toward(:south).toward(:west)
   expect player.rows("g").has("Maud church 12:00")
   expect player.journey_to(:maud).contains("Day 2 of 3, 12:00") and player.app.inquiry.spot == spot
   player.take_back(:maud, "Day 2 of 3, 11:42", spot)
-}
-
-// Walks to this square, and paces to the square south of it and back until this time.
-fn Player.stand_at(edit self, spot: Spot, hour: Int, minute: Int) {
-  while @app.inquiry.spot != spot {
-    here = @app.inquiry.spot
-    steps = routes.route(here, spot, :morning) else panic("the square can be reached")
-    for direction in steps { @app.walk(direction) }
-    @app.walk(if @app.inquiry.spot.y > spot.y { :north } else { :east })
-  }
-
-  while @app.inquiry.daylight.minute < hour * 60 + minute {
-    @app.walk(:south)
-    @app.walk(:north)
-  }
 }
 
 test "after taking back a journey at the end of the day, I can make another" (number: CaseNumber) {
@@ -473,7 +458,7 @@ test "a slip that follows a lead can be taken back, and Ralph is then still to b
 // These ask and stay, ask and leave, buy ale and stay, buy ale and leave, and go to bed.
 test "u is refused after a question, a jug of ale or a night" {
   var player = on_the_first_morning()
-  _ = player.press("aaaagj\r" + each("\r\r", "\r\x1b", "b\r", "b\x1b", "\x1b{choose_bed}y\r"))
+  _ = player.press("aaaagj\r" + each("\r\r", "\r\x1b", "b\r", "b\x1b", "\x1b{sleep_until_morning}"))
   player.be_refused(no_journey)
 }
 
@@ -497,7 +482,7 @@ fn Player.perform(edit self, deed: Deed) {
   match deed {
     :go(row) => {
       rows = @rows("g")
-      _ = @press("j".repeat(row % rows.size) + "\r")
+      _ = @press(choose_row(row % rows.size))
     }
     :undo => _ = @press("u")
     :step => _ = @press("d")

@@ -1,4 +1,5 @@
 import ./cases { CaseNumber }
+import ./keyboard { choose_row }
 import ./people { Person }
 import ./player { Player, on_the_first_morning }
 import ./statements { Statement }
@@ -118,13 +119,13 @@ test "until the trial, the screens go by the notebook alone" (
     for choice in call.topics.first_items(3) {
       if player.app.screen is not :topics(_) { break }
       row = choice % player.app.inquiry.notebook.outline().size
-      _ = player.read_fairly("\x1b[H" + "j".repeat(row) + "\r")
+      _ = player.read_fairly(choose_row(row))
       if player.app.screen is :exchange(_, _) { _ = player.read_fairly("\r") }
     }
 
     if call.buys_ale { _ = player.read_fairly("b") }
     _ = player.read_fairly("\x1b")
-    if player.app.screen is :night { _ = player.press("\r") }
+    player.sleep_if_night()
     if player.app.is_day_of_trial { return }
 
     if call.toggles_summons and not person.is_monk {
@@ -151,12 +152,7 @@ test "witnesses who have been heard out may promise an acquittal, or only a doub
   )
 
   var player = on_the_first_morning(number)
-  for person in witnesses {
-    player.hurry_to(person)
-    _ = player.press("b\x1b")
-    if player.app.screen is :night { _ = player.press("\r") }
-  }
-
+  player.buy_ale_for(witnesses)
   player.summon(witnesses)
   screen = player.press("")
   expect screen.contains(promise) and screen.count("has told you all") == 3

@@ -3,10 +3,10 @@ import extra/term_ui as ui
 import extra/tui
 import ./app { App }
 import ./cases { CaseNumber }
+import ./keyboard { choose_row, key_for }
 import ./people { Person }
 import ./routes
 import ./view
-import ./village { Direction }
 
 pub data Player { app: App, session: ui.Session }
 
@@ -36,21 +36,6 @@ pub fn on_the_first_morning(number: CaseNumber = 9, size: (Int, Int) = (80, 24))
   player
 }
 
-// All but Esc.
-pub fn every_key() -> List<Text> {
-  var keys: List<Text> = ["\r", "\t", "\x7f"]
-  for code in ["A", "B", "C", "D", "H", "F", "Z", "5~", "6~"] { keys.push("\x1b[{code}") }
-  for byte in 32..127 { keys.push("{Char(u8(byte))}") }
-  keys
-}
-
-table key_for(direction: Direction) -> Str {
-  :north => "w"
-  :south => "s"
-  :west  => "a"
-  :east  => "d"
-}
-
 // From the map, walks to someone by the keys and starts to talk, unless night falls first.
 pub fn Player.visit(edit self, person: Person) {
   if @app.screen is not :village { return }
@@ -73,6 +58,20 @@ pub fn Player.meet(edit self, villagers: [Person]) {
   }
 }
 
+// Hurries to each of these people in turn, buys them ale and leaves. It may take more than a day.
+pub fn Player.buy_ale_for(edit self, drinkers: [Person]) {
+  for person in drinkers {
+    @hurry_to(person)
+    _ = @press("b\x1b")
+    @sleep_if_night()
+  }
+}
+
+// Goes on to the next morning, if night has fallen.
+pub fn Player.sleep_if_night(edit self) {
+  if @app.screen is :night { _ = @press("\r") }
+}
+
 // Walks back and forth, and sleeps at night, until this time or the morning of the trial.
 pub fn Player.idle_until(edit self, day: Int, hour: Int, minute: Int) {
   while (@app.inquiry.daylight.day, @app.inquiry.daylight.minute) < (day, hour * 60 + minute) {
@@ -93,7 +92,7 @@ pub fn Player.selection(edit self, keys: Str = "") -> Text {
 // From the list of claims, asks about this one. Returns the answer, with its lines unwrapped.
 pub fn Player.ask(edit self, topic: Size) -> Text {
   row = @app.inquiry.notebook.outline().find(topic) else panic("a topic is in the notebook")
-  @read("\x1b[H" + "j".repeat(row) + "\r")
+  @read(choose_row(row))
 }
 
 // Opens the list of witnesses, and summons these, or dismisses any who are summoned already.
@@ -101,6 +100,6 @@ pub fn Player.summon(edit self, witnesses: [Person]) {
   _ = @press("c")
   for person in witnesses {
     row = people.villagers.find(person) else panic("a witness is a villager")
-    _ = @press("\x1b[H" + "j".repeat(row) + "\r")
+    _ = @press(choose_row(row))
   }
 }

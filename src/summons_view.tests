@@ -1,5 +1,6 @@
 import ./cases { CaseNumber }
-import ./player { Player, every_key, on_the_first_morning }
+import ./keyboard { every_key }
+import ./player { Player, on_the_first_morning }
 
 const down = "\x1b[B"
 
@@ -116,8 +117,7 @@ test "all of the question can be read, with any number of witnesses, even at 70 
 
 test "being asked and saying no changes nothing" (number: CaseNumber, person: Person) {
   var player = on_the_first_morning(number)
-  player.hurry_to(person)
-  _ = player.press("b\x1b")
+  player.buy_ale_for([person])
   player.summon(if person.is_monk { [] } else { [person] })
   list = player.press("")
   before = player.app

@@ -1,5 +1,6 @@
 import ./cases
 import ./court
+import ./keyboard { pace }
 import ./people
 import ./player { Player, on_the_first_morning }
 import ./routes
@@ -35,7 +36,7 @@ test "ale brings out a witness's own accusation" {
 
 test "an answer that runs past dusk is still shown" {
   var player = on_the_first_morning()
-  expect player.press("da".repeat(150)).contains("16:00")
+  expect player.press(pace(10 * 60)).contains("16:00")
   player.visit(:cuthbert)
   expect player.press("b").contains("it all comes out")
   expect player.press("\r").contains("Night falls")
@@ -201,7 +202,7 @@ test "people agree with the judge about who contradicts a claim" (
 
 test "someone stays at their morning's work until the conversation is over" {
   var player = on_the_first_morning(42)
-  _ = player.press("da".repeat(60))
+  _ = player.press(pace(4 * 60))
   player.visit(:cuthbert)
   expect player.press("").contains("Day 1 of 3, 10:34")
   screen = player.press("b\r")
@@ -226,8 +227,9 @@ test "people are described at the work where they were found" (
 ) {
   var player = on_the_first_morning(42)
   route = routes.steps_to(player.app.inquiry, person)
-  spare_steps = (daylight.noon - time_left - daylight.dawn) / Effort.step.minutes - route.size
-  _ = player.press("da".repeat(spare_steps / 2))
+  _ = player.press(
+    pace(daylight.noon - time_left - daylight.dawn - route.size * Effort.step.minutes)
+  )
   player.visit(person)
   var found_in = village.Shift.morning
   for move in moves.first_items(12) + [:ask_next, :buy_ale] {

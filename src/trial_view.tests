@@ -3,6 +3,7 @@ import ./cases { CaseNumber }
 import ./court { Hearing }
 import ./inquiry { Inquiry }
 import ./judge { Finding }
+import ./keyboard { pace }
 import ./people
 import ./player { Player, on_the_first_morning }
 import ./statements { Statement }
@@ -70,7 +71,7 @@ test "an accusation that hangs on a circle doesn't stand, and she goes free as n
 
 test "after the third night, there's no way back to the village" {
   var player = on_the_first_morning()
-  for _ in 0..3 { _ = player.press("ad".repeat(180) + "\r") }
+  for _ in 0..3 { _ = player.press(pace(12 * 60) + "\r") }
   expect player.press("\x1b").contains("The morning of the trial")
   expect player.press("n").contains("Notebook")
   expect player.press("\x1b").contains("The morning of the trial")
@@ -78,14 +79,10 @@ test "after the third night, there's no way back to the village" {
 
 test "on the morning of the trial, the witnesses can still be changed" {
   var player = on_the_first_morning()
-  for person in [Person.agnes, :cuthbert] {
-    player.hurry_to(person)
-    _ = player.press("\x1b")
-  }
-
+  player.meet([:agnes, :cuthbert])
   player.summon([:agnes])
   _ = player.press("\x1b")
-  for _ in 0..3 { _ = player.press("ad".repeat(360) + "\r") }
+  player.idle_until(3, 18, 0)
   expect player.press("").contains("The morning of the trial")
   player.summon([:agnes, :cuthbert])
   _ = player.press("ty")
@@ -220,15 +217,14 @@ test "the trial hears those who were summoned, and shows the court's rulings" (
   (witnesses, dismissed) = (villagers[..count], villagers[count])
   for person in villagers[..count + 1] {
     player.hurry_to(person)
-    if player.app.screen is :night {
-      _ = player.press("\r")
-      player.hurry_to(person)
-    }
 
+    // If night fell on the way, this goes on in the morning.
+    player.sleep_if_night()
+    player.hurry_to(person)
     _ = player.press("\x1b")
   }
 
-  if player.app.screen is :night { _ = player.press("\r") }
+  player.sleep_if_night()
   player.summon([dismissed] + witnesses.first_items(2) + [dismissed] + witnesses[min(count, 2)..])
   _ = player.press("ty")
   player.expect_trial_of(witnesses)

@@ -1,4 +1,5 @@
 import ./cases { CaseNumber }
+import ./keyboard { pace }
 import ./people { Person }
 import ./player { Player, on_the_first_morning }
 
@@ -44,7 +45,7 @@ test "no keys or sizes break the game's rules" (number: CaseNumber, moves: List<
       :visit(person) => if not player.app.is_confirming_quit { player.visit(person) }
       :journey => if player.app.screen is :village { _ = player.press("aaaag\r") }
       :undo => _ = player.press("u")
-      :pace => if player.app.screen is :village { _ = player.press("ad".repeat(60)) }
+      :pace => if player.app.screen is :village { _ = player.press(pace(4 * 60)) }
       :resize(columns, rows) => player.session.resize((columns, rows))
     }
 

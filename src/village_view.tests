@@ -1,5 +1,6 @@
 import ./cases { CaseNumber }
 import ./court
+import ./keyboard { pace, sleep_until_morning }
 import ./player { Player, on_the_first_morning }
 import ./routes
 
@@ -37,8 +38,7 @@ test "the map shows those who are near, have been met or have a lead" (
   second: Person,
 ) {
   var player = on_the_first_morning(number)
-  player.hurry_to(first)
-  _ = player.press("b\x1b")
+  player.buy_ale_for([first])
   player.hurry_to(second)
   rows = player.press("\x1b").lines()
   inquiry = player.app.inquiry
@@ -60,12 +60,7 @@ test "the caption names every lead, and where they are now" (
 ) {
   set_time_limit(120s)
   var player = on_the_first_morning(number)
-  for person in drinkers {
-    player.hurry_to(person)
-    _ = player.press("b\x1b")
-    if player.app.screen is :night { _ = player.press("\r") }
-  }
-
+  player.buy_ale_for(drinkers)
   for direction in routes.steps_to(player.app.inquiry, goal).first_items(20) {
     player.app.walk(direction)
     inquiry = player.app.inquiry
@@ -105,7 +100,7 @@ test "the map scrolls on a small terminal" {
 
 test "dusk ends the day, however long a key is held" {
   var player = on_the_first_morning(1)
-  expect player.press("ad".repeat(200)).contains("Night falls on day 1")
+  expect player.press(pace(14 * 60)).contains("Night falls on day 1")
   expect player.press("\r").contains("Day 2 of 3, 6:00")
 }
 
@@ -143,7 +138,7 @@ test "footprints lead back to where a journey set out" {
 
 test "a step or a night's sleep clears the footprints" {
   var player = after_a_journey_to_cuthbert()
-  screen = player.press(each("s", "g\x1b[F\ry\r"))
+  screen = player.press(each("s", sleep_until_morning))
   expect screen.contains("@") and not screen.contains("•")
 }
 
