@@ -1,6 +1,9 @@
 import ./cases { CaseNumber }
 import ./inquiry { Inquiry }
-import ./keyboard { choose_bed, choose_row, every_key, sleep_until_morning }
+import ./keyboard {
+  choose_bed, choose_row, down, end, enter, esc, every_key, four_steps_west, go_to_bede,
+  go_to_cuthbert, home, left, right, sleep_until_morning, up,
+}
 import ./people { Person }
 import ./player { Player, on_the_first_morning }
 import ./routes
@@ -31,20 +34,20 @@ fn knowing_everyone(number: CaseNumber, hour: Int, minute: Int) -> Player {
 test "strangers are listed only while they're in sight" {
   var player = on_the_first_morning()
   expect player.rows("g") == ["Go to bed"]
-  expect player.rows("\x1b" + "\x1b[D".repeat(4) + "g")
+  expect player.rows("{esc}{left.repeat(4)}g")
     == ["Brother Bede garden 6:24", "Cuthbert forge 6:34", "Go to bed"]
-  expect player.rows("\x1bddddg") == ["Go to bed"]
+  expect player.rows("{esc}ddddg") == ["Go to bed"]
 }
 
 test "the list opens at its first row, and the selection moves as in other lists" {
   var player = on_the_first_morning()
-  (down, up) = each(("\x1b[B", "\x1b[A"), ("j", "k"), ("s", "w"))
-  expect player.selection("aaaag") == "Brother Bede garden 6:24"
-  expect player.selection(up) == "Brother Bede garden 6:24"
-  expect player.selection(down) == "Cuthbert forge 6:34"
-  expect player.selection(down.repeat(2)) == "Go to bed"
-  expect player.selection(up) == "Cuthbert forge 6:34"
-  expect player.selection("\x1bg") == "Brother Bede garden 6:24"
+  (next, previous) = each((down, up), ("j", "k"), ("s", "w"))
+  expect player.selection("{four_steps_west}g") == "Brother Bede garden 6:24"
+  expect player.selection(previous) == "Brother Bede garden 6:24"
+  expect player.selection(next) == "Cuthbert forge 6:34"
+  expect player.selection(next.repeat(2)) == "Go to bed"
+  expect player.selection(previous) == "Cuthbert forge 6:34"
+  expect player.selection("{esc}g") == "Brother Bede garden 6:24"
 }
 
 test "a row gives the afternoon's place for someone who can't be caught before noon" (
@@ -53,7 +56,7 @@ test "a row gives the afternoon's place for someone who can't be caught before n
   var player = knowing_everyone(number, 10, 40)
   rows = player.rows("g")
   expect rows.has("Ralph sheepfold 11:58") and rows.has("Maud church 12:00")
-  expect player.rows("\x1badg").has("Ralph ford 12:00")
+  expect player.rows("{esc}adg").has("Ralph ford 12:00")
 }
 
 test "the earliest arrival comes first, and then the alphabet" (number: CaseNumber) {
@@ -88,15 +91,15 @@ fn Player.ask_about_the_marrow(edit self) {
   statements = @app.inquiry.case.statements
   charge = statements.find_where(each => each.is_accusation and each.script.subject == "the marrow")
   _ = @ask(charge else panic("that's one of the charges"))
-  _ = @press("\r")
+  _ = @press(enter)
 }
 
 test "a lead comes first in its group, but not before anyone who can be reached" {
   var player = knowing_everyone(9, 6, 0)
   player.hurry_to(:cuthbert)
   player.ask_about_the_marrow()
-  expect player.rows("\x1bg")[..2] == ["Ralph sheepfold 8:56 a lead", "Cuthbert forge now"]
-  _ = player.press("\x1b{sleep_until_morning}")
+  expect player.rows("{esc}g")[..2] == ["Ralph sheepfold 8:56 a lead", "Cuthbert forge now"]
+  _ = player.press("{esc}{sleep_until_morning}")
   player.idle_until(3, 17, 40)
   expect player.rows("g")[..4]
     == ["Edith church 17:58", "Thurstan forge 17:58", "Ralph not today a lead", "Agnes not today"]
@@ -110,22 +113,22 @@ fn Player.journey_to(edit self, person: Person) -> Text {
 
 test "Enter goes to someone at once, and opens the conversation" {
   var player = on_the_first_morning()
-  screen = player.read("aaaag\x1b[B" + each("\r", " "))
+  screen = player.read("{four_steps_west}g{down}" + each(enter, " "))
   expect screen.contains("Day 1 of 3, 6:34 4 pennies")
   expect screen.contains("Cuthbert the smith is hitting something")
-  expect player.press("\x1b").contains("C@")
+  expect player.press(esc).contains("C@")
 }
 
 test "a lead can be followed, and nobody is met on the way" {
   var player = on_the_first_morning()
-  _ = player.press("aaaagj\r")
+  _ = player.press(go_to_cuthbert)
   player.ask_about_the_marrow()
-  expect player.rows("\x1bg") == ["Ralph sheepfold 8:56 a lead", "Cuthbert forge now", "Go to bed"]
+  expect player.rows("{esc}g") == ["Ralph sheepfold 8:56 a lead", "Cuthbert forge now", "Go to bed"]
   screen = player.journey_to(:cuthbert)
   expect screen.contains("Day 1 of 3, 7:04") and screen.contains("all that Cuthbert knows")
-  expect player.selection("\x1bg\r").contains("Ralph has something to say ◄ ask this")
+  expect player.selection("{esc}g{enter}").contains("Ralph has something to say ◄ ask this")
   expect player.press("").contains("Day 1 of 3, 8:56")
-  expect player.press("\x1bc").count("not met") == 8
+  expect player.press("{esc}c").count("not met") == 8
   expect player.app.inquiry.met == Set.of([Person.cuthbert, :ralph])
 }
 
@@ -146,13 +149,13 @@ test "a journey that would end at dusk is refused, and one just before it leaves
   expect player.rows() == rows and player.app.inquiry == before
   screen = player.journey_to(:edith)
   expect screen.contains("Day 2 of 3, 17:58") and screen.contains("all that Edith knows")
-  expect player.read("\r").contains("You ask about")
-  expect player.press("\r").contains("Night falls on day 2")
+  expect player.read(enter).contains("You ask about")
+  expect player.press(enter).contains("Night falls on day 2")
 }
 
 // From the map, opens the notebook and selects the row that has these words.
 fn Player.look_up(edit self, words: Str) {
-  _ = @press("n\x1b[H")
+  _ = @press("n{home}")
   for _ in @app.inquiry.notebook.outline() {
     if @selection().contains(words) { return }
     _ = @press("j")
@@ -163,10 +166,10 @@ fn Player.look_up(edit self, words: Str) {
 
 fn after_two_questions() -> Player {
   var player = on_the_first_morning()
-  _ = player.press("aaaagj\r")
+  _ = player.press(go_to_cuthbert)
   player.ask_about_the_marrow()
   _ = player.ask(0)
-  expect player.press("\x1b").contains("Day 1 of 3, 7:34")
+  expect player.press(esc).contains("Day 1 of 3, 7:34")
   player
 }
 
@@ -190,7 +193,7 @@ test "g in the notebook opens the list with the speaker selected" {
   player.look_up(words)
   expect player.press("").contains("g go to") and player.selection("g") == row
   expect player.rows() == ["Ralph sheepfold 9:26 a lead", "Cuthbert forge now", "Go to bed"]
-  expect player.press("\x1b") == map
+  expect player.press(esc) == map
 }
 
 test "on the morning of the trial, g does nothing and isn't offered" (number: CaseNumber) {
@@ -206,7 +209,7 @@ test "the notebook's keys all fit beside the longest name" {
   var player = after_two_questions()
   player.session.resize(each((80, 24), (70, 20)))
   player.look_up("Cuthbert: Brother Bede is nearly blind")
-  expect player.read("\r")
+  expect player.read(enter)
     .ends_with("enter dismiss Cuthbert g go to c choose witnesses escape close q quit")
 }
 
@@ -233,10 +236,10 @@ test "each journey ends when and where its row said, and changes nothing else" (
       expect row.trim_suffix(" a lead") == "{call.person.called} {post.place} {time}"
       expect after.spot.is_beside(post.spot) and screen.contains(post.work)
       expect after.notebook == before.notebook and after.pennies == before.pennies
-      if call.asks { _ = player.press("\r") }
+      if call.asks { _ = player.press(enter) }
     }
 
-    _ = player.press("\x1b")
+    _ = player.press(esc)
     if player.app.screen is :night { return }
   }
 }
@@ -256,21 +259,21 @@ test "g opens the list, and Esc goes back to the map" {
   map = player.press("")
   list = player.press("g")
   expect map.contains("g go to") and list.contains("Where to?") and list.contains("Go to bed")
-  expect player.press("\x1b") == map
+  expect player.press(esc) == map
 }
 
 test "bed asks first, and y ends the day with nothing else lost" (number: CaseNumber) {
   var player = on_the_first_morning(number)
   _ = player.press("a")
   before = player.app.inquiry
-  list = player.press("g\x1b[F")
-  asked = player.read("\r")
+  list = player.press("g{end}")
+  asked = player.read(enter)
   expect asked == question("You would give up 11 hours and 58 minutes of daylight today.")
-  expect player.read("\r gq") == asked
-  expect player.press(each("n", "\x1b")) == list and player.app.inquiry == before
-  expect player.press("\ry").contains("Night falls on day 1")
+  expect player.read("{enter} gq") == asked
+  expect player.press(each("n", esc)) == list and player.app.inquiry == before
+  expect player.press("{enter}y").contains("Night falls on day 1")
   expect player.app.inquiry.daylight.time_of_day() == "18:00"
-  expect player.press("\r").contains("Day 2 of 3, 6:00   4 pennies")
+  expect player.press(enter).contains("Day 2 of 3, 6:00   4 pennies")
   expect player.app.inquiry.spot == village.lodging
 }
 
@@ -279,7 +282,7 @@ test "going to bed keeps the pennies, the notebook and the witnesses" (number: C
   player.buy_ale_for([:agnes])
   player.summon([:agnes])
   notebook = player.app.inquiry.notebook
-  expect player.press("\x1b{sleep_until_morning}").contains("Day 2 of 3, 6:00   3 pennies")
+  expect player.press("{esc}{sleep_until_morning}").contains("Day 2 of 3, 6:00   3 pennies")
   expect player.app.inquiry.notebook == notebook and player.app.inquiry.summoned == [:agnes]
 }
 
@@ -294,8 +297,8 @@ test "no key but y, n and Esc does anything while bed is in question" {
 
 test "y does nothing in the list, even after saying no to bed" {
   var player = on_the_first_morning()
-  list = player.press("g\x1b[F")
-  expect player.press(each("y", "\rny", "\r\x1by")) == list
+  list = player.press("g{end}")
+  expect player.press(each("y", "{enter}ny", "{enter}{esc}y")) == list
 }
 
 test "only the third day's question says that the trial comes next" {
@@ -304,7 +307,7 @@ test "only the third day's question says that the trial comes next" {
   for warning in ["", "", " The trial comes next."] {
     expect player.read(choose_bed)
       == question("You would give up 12 hours of daylight today.{warning}")
-    _ = player.press("y\r")
+    _ = player.press("y{enter}")
   }
 
   expect player.press("").contains("The morning of the trial")
@@ -353,16 +356,16 @@ test "u takes a journey back from the list of claims" (number: CaseNumber) {
   expect player.rows("g").has("Ralph sheepfold 7:18")
   expect player.journey_to(:ralph).contains("Day 2 of 3, 7:18")
   player.take_back(:ralph, "Day 2 of 3, 6:00", village.lodging)
-  expect player.rows("g").has("Ralph sheepfold 7:18") and player.press("\x1b") == map
+  expect player.rows("g").has("Ralph sheepfold 7:18") and player.press(esc) == map
 }
 
 test "only the last journey is taken back, and only once" (number: CaseNumber) {
   var player = knowing_everyone(number, 6, 0)
   expect player.rows("g").has("Cuthbert forge 6:34")
   _ = player.journey_to(:cuthbert)
-  expect player.rows("\x1bg").has("Edith pond 7:24")
+  expect player.rows("{esc}g").has("Edith pond 7:24")
   _ = player.journey_to(:edith)
-  _ = player.press("\x1bn\x1b?\x1bg\x1b")
+  _ = player.press("{esc}n{esc}?{esc}g{esc}")
   player.take_back(:edith, "Day 2 of 3, 6:34", Spot { x: 22, y: 12 })
   player.be_refused(no_journey)
   expect player.press("").contains("C@") and player.press("").contains("Day 2 of 3, 6:34")
@@ -374,7 +377,7 @@ test "choosing someone who is beside me leaves the journey before it as the last
   var player = knowing_everyone(number, 6, 0)
   _ = player.press("g")
   _ = player.journey_to(:cuthbert)
-  expect player.rows("\x1bg").has("Cuthbert forge now")
+  expect player.rows("{esc}g").has("Cuthbert forge now")
   _ = player.journey_to(:cuthbert)
   player.take_back(:cuthbert, "Day 2 of 3, 6:00", village.lodging)
 }
@@ -383,7 +386,7 @@ test "a step by hand ends the chance to take a journey back" (number: CaseNumber
   var player = knowing_everyone(number, 6, 0)
   _ = player.press("g")
   _ = player.journey_to(:cuthbert)
-  _ = player.press("\x1b\x1b[C")
+  _ = player.press("{esc}{right}")
   player.be_refused(no_journey)
   expect player.press("").contains("Day 2 of 3, 6:36")
   expect player.app.inquiry.spot == Spot { x: 23, y: 12 }
@@ -394,7 +397,7 @@ test "taking back a journey past noon puts everyone at their morning work" (numb
   map = player.press("")
   expect player.rows("g").has("Agnes mill 12:18")
   _ = player.journey_to(:agnes)
-  expect not player.press("\x1b").contains("alehouse▐A")
+  expect not player.press(esc).contains("alehouse▐A")
   player.take_back(:agnes, "Day 2 of 3, 11:20", village.lodging)
   expect player.press("").contains("alehouse▐A") and player.press("x") == map
 }
@@ -423,53 +426,56 @@ test "after taking back a journey at the end of the day, I can make another" (nu
 test "with u among them, the keys fit on one row at 80 by 24, and can be read at 70 by 20" {
   (keys, line) = each(
     ("", "enter ask (30 min)  b buy ale (1 penny, 2 hours)  u undo  escape leave  q quit"),
-    ("\x1b", "enter talk  g go to  u undo  n notebook  c choose witnesses  ? help  q quit"),
+    (esc, "enter talk  g go to  u undo  n notebook  c choose witnesses  ? help  q quit"),
   )
 
   var player = on_the_first_morning()
-  expect player.press("aaaag\r{keys}").lines()[23].trim() == line
+  expect player.press("{go_to_bede}{keys}").lines()[23].trim() == line
   player.session.resize((70, 20))
   expect player.read().ends_with(line.words().list().join(" "))
 }
 
 test "word of a journey that was taken back lasts until the next key" {
   var player = on_the_first_morning()
-  expect player.read("aaaag\ru").ends_with("You think better of going to Brother Bede.")
+  expect player.read("{go_to_bede}u").ends_with("You think better of going to Brother Bede.")
   expect player.read(each("x", "a", "n", "g", "u")).count("think better") == 0
 }
 
 test "u isn't offered and does nothing on other screens" {
   var player = on_the_first_morning()
-  screen = player.press("aaaag\r\x1b" + each("n", "c", "?", "g", choose_bed, "ct", "q"))
+  screen = player.press("{go_to_bede}{esc}" + each("n", "c", "?", "g", choose_bed, "ct", "q"))
   before = player.app
   expect not player.is_offered_undo() and player.press("u") == screen and player.app == before
 }
 
 test "a slip that follows a lead can be taken back, and Ralph is then still to be met" {
   var player = on_the_first_morning()
-  _ = player.press("aaaagj\r")
+  _ = player.press(go_to_cuthbert)
   player.ask_about_the_marrow()
-  rows = player.rows("\x1bg")
-  expect player.press("\r").contains("Day 1 of 3, 8:56")
+  rows = player.rows("{esc}g")
+  expect player.press(enter).contains("Day 1 of 3, 8:56")
   player.take_back(:ralph, "Day 1 of 3, 7:04", Spot { x: 22, y: 12 })
-  expect player.rows("g") == rows and player.press("\x1bc").count("not met") == 9
+  expect player.rows("g") == rows and player.press("{esc}c").count("not met") == 9
 }
 
 // These ask and stay, ask and leave, buy ale and stay, buy ale and leave, and go to bed.
 test "u is refused after a question, a jug of ale or a night" {
   var player = on_the_first_morning()
-  _ = player.press("aaaagj\r" + each("\r\r", "\r\x1b", "b\r", "b\x1b", "\x1b{sleep_until_morning}"))
+  _ = player.press(
+    go_to_cuthbert
+      + each("{enter}{enter}", "{enter}{esc}", "b{enter}", "b{esc}", "{esc}{sleep_until_morning}")
+  )
   player.be_refused(no_journey)
 }
 
 test "u is refused while the stranger whom the journey found is summoned" {
   var player = on_the_first_morning()
-  _ = player.press("aaaagj\r\x1b")
+  _ = player.press("{go_to_cuthbert}{esc}")
   player.summon([:cuthbert])
-  _ = player.press("\x1b")
+  _ = player.press(esc)
   player.be_refused("That journey found you a witness. Dismiss them first.")
   player.summon([:cuthbert])
-  _ = player.press("\x1b")
+  _ = player.press(esc)
   player.take_back(:cuthbert, "Day 1 of 3, 6:08", Spot { x: 32, y: 9 })
 }
 
@@ -486,8 +492,8 @@ fn Player.perform(edit self, deed: Deed) {
     }
     :undo => _ = @press("u")
     :step => _ = @press("d")
-    :ask => if inquiry.neighbor() is not none { _ = @press("\r\r") }
-    :ale => if inquiry.neighbor() is not none { _ = @press("\rb") }
+    :ask => if inquiry.neighbor() is not none { _ = @press("{enter}{enter}") }
+    :ale => if inquiry.neighbor() is not none { _ = @press("{enter}b") }
     :summon(witness) => {
       known = inquiry.met.keys().filter(person => not person.is_monk)
       if not known.is_empty() { @summon([known[witness % known.size]]) }
@@ -496,7 +502,7 @@ fn Player.perform(edit self, deed: Deed) {
   }
 
   while @app.screen is not :village and not @app.is_day_of_trial {
-    _ = @press(if @app.screen is :night { "\r" } else { "\x1b" })
+    _ = @press(if @app.screen is :night { enter } else { esc })
   }
 }
 
@@ -504,7 +510,7 @@ fn Player.perform(edit self, deed: Deed) {
 test "u goes back to the game as it was before the last journey" (hour: Hour, deeds: List<Deed>) {
   var player = on_the_first_morning(), saved: Inquiry? = none
   player.idle_until(1, hour, 40)
-  _ = player.press("aaaa")
+  _ = player.press(four_steps_west)
   for deed in deeds.first_items(16) {
     before = player.app.inquiry
     is_open = saved is some(game) and before.summoned.all(person => game.met.has(person))

@@ -2,6 +2,7 @@
 import sockets { FakeSignals }
 import system { FakeEnv, FakeLog, FakeStdin, FakeStdout }
 import unix { FakeTerminal }
+import ./keyboard { enter, esc, take_the_case }
 
 with Env = FakeEnv.new(),
   Log = FakeLog.new(),
@@ -26,7 +27,7 @@ test "Ctrl-C isn't a success" {
 
 test "Ctrl-C works while the game asks whether to go to bed" {
   run_as_written()
-  Stdin.after(1s, "\r\rg\r")
+  Stdin.after(1s, "{take_the_case}g{enter}")
   Stdin.after(2s, "\x03")
   expect main() == 130 and Terminal.mode is :normal
   expect Stdout.out.contains("today.")
@@ -34,7 +35,7 @@ test "Ctrl-C works while the game asks whether to go to bed" {
 
 test "Ctrl-C works while the game asks whether to begin the trial" {
   run_as_written()
-  Stdin.after(1s, "\r\rct")
+  Stdin.after(1s, "{take_the_case}ct")
   Stdin.after(2s, "\x03")
   expect main() == 130 and Terminal.mode is :normal
   expect Stdout.out.contains("Nobody")
@@ -66,6 +67,6 @@ test "a case that doesn't exist is refused" {
 
 test "a key that follows Esc at once isn't lost" {
   run_as_written()
-  Stdin.after(1s, "\r\rn\x1bqy")
+  Stdin.after(1s, "{take_the_case}n{esc}qy")
   expect main() == 0
 }

@@ -1,5 +1,5 @@
 import ./cases { CaseNumber }
-import ./keyboard { choose_row }
+import ./keyboard { choose_row, end, enter, esc, home }
 import ./people { Person }
 import ./player { Player, on_the_first_morning }
 import ./statements { Statement }
@@ -8,32 +8,32 @@ import ./statements { Statement }
 fn after_asking_cuthbert() -> Player {
   var player = on_the_first_morning()
   player.visit(:cuthbert)
-  _ = player.press("\r\x1b")
+  _ = player.press("{enter}{esc}")
   player
 }
 
 test "summoning a witness changes the marks" {
   var player = after_asking_cuthbert()
   expect player.press("n").contains("✓ Brother Bede: the pig was seen eating")
-  screen = player.press("j\r")
+  screen = player.press("j{enter}")
   expect screen.contains("✗ Brother Bede: the pig was seen eating")
     and screen.contains("✓ └ Cuthbert")
   expect screen.contains("Summoned: Cuthbert") and screen.contains("she would be convicted")
-  expect player.press("\r").contains("Summoned: nobody")
+  expect player.press(enter).contains("Summoned: nobody")
 }
 
 test "a lead says where to look, and keeps its words back" {
   var player = after_asking_cuthbert()
-  screen = player.press("\rb\x1bnjjjjj")
+  screen = player.press("{enter}b{esc}njjjjj")
   expect screen.contains("Look for Ralph the shepherd at the sheepfold")
   expect not screen.contains(player.app.inquiry.case.statements[player.app.topic].script.gist)
-  expect player.press("\r").contains("whom you haven't met")
+  expect player.press(enter).contains("whom you haven't met")
 }
 
 test "reading takes no time" {
   var player = after_asking_cuthbert()
   before = player.app.inquiry.daylight
-  expect player.press("njjk\rn").contains("pound") and player.app.inquiry.daylight == before
+  expect player.press("njjk{enter}n").contains("pound") and player.app.inquiry.daylight == before
 }
 
 table expected_forecast(verdict: Verdict) -> Str {
@@ -71,7 +71,7 @@ fn Player.expect_true_forecast(edit self, witnesses: [Person]) {
   inquiry = @app.inquiry
   hearing = trial_of_the_notebook(inquiry, witnesses)
   forecast = expected_forecast(hearing.verdict)
-  _ = @press("n\x1b[H")
+  _ = @press("n{home}")
   for id in inquiry.notebook.outline() {
     screen = @read_fairly("")
     expect screen.contains(forecast)
@@ -88,14 +88,14 @@ fn Player.expect_true_forecast(edit self, witnesses: [Person]) {
     _ = @press("j")
   }
 
-  _ = @press("c\x1b[H")
+  _ = @press("c{home}")
   for person in people.villagers {
     screen = @read_fairly("j")
     expect screen.contains(forecast)
     expect screen.contains("[x] {person.full_name()}") == witnesses.has(person)
   }
 
-  _ = @read_fairly("\x1b")
+  _ = @read_fairly(esc)
 }
 
 type Winner = Size where it < 3
@@ -120,17 +120,17 @@ test "until the trial, the screens go by the notebook alone" (
       if player.app.screen is not :topics(_) { break }
       row = choice % player.app.inquiry.notebook.outline().size
       _ = player.read_fairly(choose_row(row))
-      if player.app.screen is :exchange(_, _) { _ = player.read_fairly("\r") }
+      if player.app.screen is :exchange(_, _) { _ = player.read_fairly(enter) }
     }
 
     if call.buys_ale { _ = player.read_fairly("b") }
-    _ = player.read_fairly("\x1b")
+    _ = player.read_fairly(esc)
     player.sleep_if_night()
     if player.app.is_day_of_trial { return }
 
     if call.toggles_summons and not person.is_monk {
       player.summon([person])
-      _ = player.press("\x1b")
+      _ = player.press(esc)
       if witnesses.has(person) {
         witnesses.retain(other => other != person)
       } else if witnesses.size < 3 and player.app.inquiry.met.has(person) {
@@ -141,7 +141,7 @@ test "until the trial, the screens go by the notebook alone" (
     player.expect_true_forecast(witnesses)
 
     // This looks at "Where to?", and says no to bed.
-    for keys in ["g", "\x1b[F\r", "n", "\x1b"] { _ = player.read_fairly(keys) }
+    for keys in ["g", "{end}{enter}", "n", esc] { _ = player.read_fairly(keys) }
   }
 }
 
@@ -156,6 +156,6 @@ test "witnesses who have been heard out may promise an acquittal, or only a doub
   player.summon(witnesses)
   screen = player.press("")
   expect screen.contains(promise) and screen.count("has told you all") == 3
-  _ = player.press("\x1b")
+  _ = player.press(esc)
   player.expect_true_forecast(witnesses)
 }

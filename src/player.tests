@@ -3,7 +3,7 @@ import extra/term_ui as ui
 import extra/tui
 import ./app { App }
 import ./cases { CaseNumber }
-import ./keyboard { choose_row, key_for }
+import ./keyboard { choose_row, enter, esc, key_for, take_the_case }
 import ./people { Person }
 import ./routes
 import ./view
@@ -32,7 +32,7 @@ pub fn Player.press(edit self, keys: Str) -> Text {
 // A game that has gone past the title page and the charges.
 pub fn on_the_first_morning(number: CaseNumber = 9, size: (Int, Int) = (80, 24)) -> Player {
   var player = Player(number, size)
-  _ = player.press("\r\r")
+  _ = player.press(take_the_case)
   player
 }
 
@@ -40,7 +40,7 @@ pub fn on_the_first_morning(number: CaseNumber = 9, size: (Int, Int) = (80, 24))
 pub fn Player.visit(edit self, person: Person) {
   if @app.screen is not :village { return }
   for direction in routes.steps_to(@app.inquiry, person) { _ = @press(key_for(direction)) }
-  if @app.screen is :village { _ = @press("\r") }
+  if @app.screen is :village { _ = @press(enter) }
 }
 
 // The same, but with no keys and nothing drawn on the way, which is many times quicker.
@@ -54,7 +54,7 @@ pub fn Player.hurry_to(edit self, person: Person) {
 pub fn Player.meet(edit self, villagers: [Person]) {
   for person in villagers {
     @hurry_to(person)
-    _ = @press("\x1b")
+    _ = @press(esc)
   }
 }
 
@@ -62,14 +62,14 @@ pub fn Player.meet(edit self, villagers: [Person]) {
 pub fn Player.buy_ale_for(edit self, drinkers: [Person]) {
   for person in drinkers {
     @hurry_to(person)
-    _ = @press("b\x1b")
+    _ = @press("b{esc}")
     @sleep_if_night()
   }
 }
 
 // Goes on to the next morning, if night has fallen.
 pub fn Player.sleep_if_night(edit self) {
-  if @app.screen is :night { _ = @press("\r") }
+  if @app.screen is :night { _ = @press(enter) }
 }
 
 // Walks back and forth, and sleeps at night, until this time or the morning of the trial.

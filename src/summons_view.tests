@@ -1,8 +1,6 @@
 import ./cases { CaseNumber }
-import ./keyboard { every_key }
+import ./keyboard { begin_trial, down, enter, esc, every_key, skip_to_verdict }
 import ./player { Player, on_the_first_morning }
-
-const down = "\x1b[B"
 
 // Every word on the screen, so that a test also shows what the question leaves unsaid.
 fn question(stakes: Str) -> Text {
@@ -21,15 +19,15 @@ test "n and Esc go back to the list, and no further" {
   var player = on_the_first_morning()
   list = player.press("c" + down)
   expect player.press("tn") == list and player.app.witness == :cuthbert
-  expect player.press("t\x1b") == list
-  screen = player.press("\x1b")
+  expect player.press("t{esc}") == list
+  screen = player.press(esc)
   expect screen.contains("Day 1 of 3, 6:00") and screen.contains("4 pennies")
 }
 
 test "a stray key neither answers the question nor reaches the list" {
   var player = on_the_first_morning()
   asked = player.press("ct")
-  for key in ["t", "\r", " ", "c", "q", down] { expect player.press(key) == asked }
+  for key in ["t", enter, " ", "c", "q", down] { expect player.press(key) == asked }
   expect player.press("n").contains("Summoned: nobody") and player.app.witness == :agnes
 }
 
@@ -45,22 +43,22 @@ test "no key but y, n and Esc does anything while the question is up" {
 
 test "keys that are typed ahead can't get past the question" {
   var player = on_the_first_morning()
-  expect player.press("ctt\r cq" + down).contains("Begin the trial?")
+  expect player.press("ctt{enter} cq" + down).contains("Begin the trial?")
   expect not player.app.is_confirming_quit and player.app.witness == :agnes
 }
 
 test "y does nothing in the list, even after a question that was declined" {
   var player = on_the_first_morning()
   list = player.press("c")
-  expect player.press(each("y", "tny", "t\x1by")) == list
+  expect player.press(each("y", "tny", "t{esc}y")) == list
 }
 
 test "the daylight is the rest of today, and 12 hours for each later day" (number: CaseNumber) {
   var player = on_the_first_morning(number)
   player.meet([:agnes])
   player.summon([:agnes])
-  _ = player.press("\x1b")
-  for (day, hour, minute, left) in [
+  _ = player.press(esc)
+  for (day, hour, minute, unused) in [
     (1, 17, 58, "24 hours and 2 minutes"),
     (2, 6, 2, "23 hours and 58 minutes"),
     (3, 6, 0, "12 hours"),
@@ -70,8 +68,8 @@ test "the daylight is the rest of today, and 12 hours for each later day" (numbe
     (3, 17, 58, "2 minutes"),
   ] {
     player.idle_until(day, hour, minute)
-    expect player.read("ct") == question("{only_agnes} You would give up {left} of daylight.")
-    _ = player.press("n\x1b")
+    expect player.read("ct") == question("{only_agnes} You would give up {unused} of daylight.")
+    _ = player.press("n{esc}")
   }
 }
 
@@ -82,9 +80,9 @@ test "on the morning of the trial, t still asks, and says nothing of daylight" (
   player.meet([:agnes])
   player.idle_until(3, 18, 0)
   expect player.read("t") == question(nobody)
-  expect player.press(each("n", "\x1b")).contains("The morning of the trial")
-  expect player.press("\r").contains("Summoned: Agnes")
-  expect player.press("\x1bc").contains("The morning of the trial")
+  expect player.press(each("n", esc)).contains("The morning of the trial")
+  expect player.press(enter).contains("Summoned: Agnes")
+  expect player.press("{esc}c").contains("The morning of the trial")
   expect player.read("t") == question(only_agnes)
 }
 
@@ -92,7 +90,7 @@ test "ale that ran past the last dusk leaves no daylight to speak of" {
   var player = on_the_first_morning()
   player.idle_until(3, 15, 0)
   player.hurry_to(:agnes)
-  _ = player.press("\rb".repeat(2) + "\x1b\r")
+  _ = player.press("{enter}b".repeat(2) + "{esc}{enter}")
   expect player.app.is_day_of_trial and player.app.inquiry.daylight.minute > 18 * 60
   expect player.read("t") == question(nobody)
 }
@@ -121,13 +119,13 @@ test "being asked and saying no changes nothing" (number: CaseNumber, person: Pe
   player.summon(if person.is_monk { [] } else { [person] })
   list = player.press("")
   before = player.app
-  expect player.press(each("tn", "t\x1b")) == list and player.app == before
+  expect player.press(each("tn", "t{esc}")) == list and player.app == before
 }
 
 test "after a retry, the list opens with no question up, and t asks again" {
   var player = on_the_first_morning()
   list = player.press("c")
-  expect player.press("ty" + " ".repeat(50)).contains("G U I L T Y")
-  expect player.press("r\rc") == list
+  expect player.press(begin_trial + skip_to_verdict).contains("G U I L T Y")
+  expect player.press("r{enter}c") == list
   expect player.press("t").contains("Begin the trial?")
 }

@@ -1,6 +1,6 @@
 import ./cases
 import ./court
-import ./keyboard { pace }
+import ./keyboard { enter, esc, pace }
 import ./people
 import ./player { Player, on_the_first_morning }
 import ./routes
@@ -22,16 +22,16 @@ test "walking into someone starts a conversation about the charges" {
 test "an answer is quoted, and then joins the list" {
   var player = with_cuthbert()
   reply = player.app.inquiry.case.statements[1].script
-  expect player.press("\r").contains(reply.words.first_bytes(40))
-  expect player.press("\r").contains("Cuthbert: {reply.gist}")
-  expect player.press("\r").contains("You have asked that already.")
+  expect player.press(enter).contains(reply.words.first_bytes(40))
+  expect player.press(enter).contains("Cuthbert: {reply.gist}")
+  expect player.press(enter).contains("You have asked that already.")
 }
 
 test "ale brings out a witness's own accusation" {
   var player = with_cuthbert()
   screen = player.press("b")
   expect screen.contains("An accusation about") and screen.contains("3 pennies")
-  expect player.press("\rb").contains("with singing")
+  expect player.press("{enter}b").contains("with singing")
 }
 
 test "an answer that runs past dusk is still shown" {
@@ -39,7 +39,7 @@ test "an answer that runs past dusk is still shown" {
   expect player.press(pace(10 * 60)).contains("16:00")
   player.visit(:cuthbert)
   expect player.press("b").contains("it all comes out")
-  expect player.press("\r").contains("Night falls")
+  expect player.press(enter).contains("Night falls")
 }
 
 test "five statements, one for each tale in a case, fit on one screen" {
@@ -57,7 +57,7 @@ test "five statements, one for each tale in a case, fit on one screen" {
 }
 
 fn Player.leave_for(edit self, person: Person) {
-  _ = @press("\x1b")
+  _ = @press(esc)
   @visit(person)
 }
 
@@ -78,13 +78,13 @@ test "someone is asked who disputes their own claim, and others are asked about 
   var player = with_cuthbert()
   expect player.ask_about("eating the cabbages")
     .contains("You ask about Brother Bede's claim that the pig was seen eating the cabbages.")
-  _ = player.press("\r")
+  _ = player.press(enter)
   expect player.ask_about("nearly blind")
     .contains("You ask Cuthbert who disputes the claim that Brother Bede is nearly blind.")
   player.leave_for(:bede)
   expect player.ask_about("eating the cabbages")
     .contains("You ask Brother Bede who disputes the claim that the pig was seen eating")
-  _ = player.press("\r")
+  _ = player.press(enter)
   expect player.ask_about("nearly blind").contains("You ask about Cuthbert's claim that")
 }
 
@@ -105,7 +105,7 @@ test "someone whose claim is denied tells it when they're asked about the denial
       + "“Nobody else contradicts Agnes about that, or I'd have heard.”"
   )
   expect player.app.inquiry.daylight.minute == before + 30
-  notebook = player.press("\x1bn")
+  notebook = player.press("{esc}n")
   expect notebook.contains("Edith: Brother Odo put the flowers there")
   expect not notebook.contains("Edith has something to say")
 }
@@ -116,7 +116,7 @@ test "nobody calls a denial undisputed" {
   _ = player.ask_about("bean flowers")
   player.leave_for(:agnes)
   _ = player.ask_about("Brother Odo put the flowers there")
-  _ = player.press("\r")
+  _ = player.press(enter)
   expect player.ask_about("the sleeve held only a loaf")
     .contains("“Nobody else contradicts me about that, or I'd have heard.”")
   player.leave_for(:cuthbert)
@@ -131,7 +131,7 @@ test "someone who gets an ordinary reply doesn't dispute it" {
   answer = player.ask_about("the boar came from Norwich")
   expect answer.contains("“Nobody contradicts Agnes about that, or I'd have heard.”")
   expect answer.count("“") == 1 and player.app.inquiry.notebook.leads() == leads
-  expect player.press("\r").contains("Gilbert has something to say")
+  expect player.press(enter).contains("Gilbert has something to say")
 }
 
 test "a reply to a denial is hinted at while it isn't in the notebook" {
@@ -140,7 +140,7 @@ test "a reply to a denial is hinted at while it isn't in the notebook" {
   _ = player.ask_about("eating the cabbages")
   player.leave_for(:joan)
   _ = player.ask_about("the pig slept in the porch")
-  _ = player.press("\r")
+  _ = player.press(enter)
   expect player.ask_about("the porch was empty")
     .contains("“There was somebody contradicting me, but I forget who. Ask around.”")
 }
@@ -188,14 +188,14 @@ test "people agree with the judge about who contradicts a claim" (
   start = after_ale_with(drinker, number)
   for person in Person.all {
     var player = copy start
-    _ = player.press("\x1b")
+    _ = player.press(esc)
     player.hurry_to(person)
     for topic in start.app.inquiry.notebook.outline() {
       inquiry = player.app.inquiry
       if inquiry.daylight.is_dark() { break }
       if not inquiry.notebook.is_topic(inquiry.case.statements, person, topic) { continue }
       player.expect_true_answer(person, topic)
-      _ = player.press("\r")
+      _ = player.press(enter)
     }
   }
 }
@@ -205,12 +205,12 @@ test "someone stays at their morning's work until the conversation is over" {
   _ = player.press(pace(4 * 60))
   player.visit(:cuthbert)
   expect player.press("").contains("Day 1 of 3, 10:34")
-  screen = player.press("b\r")
+  screen = player.press("b{enter}")
   expect screen.contains("Day 1 of 3, 12:34")
   expect screen.contains("Cuthbert the smith is hitting something until it is a hinge.")
 
   field = village.post(:cuthbert, :afternoon)
-  map_row = player.press("\x1b").lines()[1 + field.spot.y]
+  map_row = player.press(esc).lines()[1 + field.spot.y]
   expect field.place == "field" and map_row.char_list()[1 + field.spot.x] == 'C'
   player.visit(:cuthbert)
   expect player.press("").contains("Cuthbert the smith is straightening a plough that met a rock.")
@@ -234,7 +234,7 @@ test "people are described at the work where they were found" (
   var found_in = village.Shift.morning
   for move in moves.first_items(12) + [:ask_next, :buy_ale] {
     match move {
-      :ask_next => _ = player.press("j\r")
+      :ask_next => _ = player.press("j{enter}")
       :buy_ale => _ = player.press("b")
       :leave_and_return => {
         player.leave_for(person)
@@ -242,7 +242,7 @@ test "people are described at the work where they were found" (
       }
     }
 
-    if player.app.screen is :exchange(_, _) { _ = player.press("\r") }
+    if player.app.screen is :exchange(_, _) { _ = player.press(enter) }
     if player.app.screen is :night { return }
     work = village.post(person, found_in).work
     expect player.press("").contains("{person.full_name()} is {work}.")

@@ -3,7 +3,7 @@ import ./cases { CaseNumber }
 import ./court { Hearing }
 import ./inquiry { Inquiry }
 import ./judge { Finding }
-import ./keyboard { pace }
+import ./keyboard { begin_trial, enter, esc, left, pace, skip_to_verdict }
 import ./people
 import ./player { Player, on_the_first_morning }
 import ./statements { Statement }
@@ -13,33 +13,33 @@ fn in_court(witnesses: [Person], number: CaseNumber = 9) -> Player {
   var player = on_the_first_morning(number)
   for person in witnesses {
     player.visit(person)
-    _ = player.press("\x1b")
+    _ = player.press(esc)
   }
 
   player.summon(witnesses)
-  _ = player.press("ty")
+  _ = player.press(begin_trial)
   player
 }
 
 test "with no witnesses, the judge convicts her" {
   var player = in_court([])
   expect player.press("").contains("Brother Odo the cellarer is sworn")
-  expect player.press("\r\r").contains("The judge considers the cabbages")
-  expect player.press("\r").contains("The accusation stands.")
-  expect player.press("\x1b[D").contains("I come to the cabbages")
-  expect player.press(" ".repeat(50)).contains("G U I L T Y")
+  expect player.press("{enter}{enter}").contains("The judge considers the cabbages")
+  expect player.press(enter).contains("The accusation stands.")
+  expect player.press(left).contains("I come to the cabbages")
+  expect player.press(skip_to_verdict).contains("G U I L T Y")
 }
 
 test "a witness says what you never asked about" {
   var player = in_court([:cuthbert])
-  expect player.press("\r\r").contains("An accusation about the pears: (news to you!)")
-  expect player.press(" ".repeat(50)).contains("✓ Cuthbert: the pig shook down the abbot's pears")
+  expect player.press("{enter}{enter}").contains("An accusation about the pears: (news to you!)")
+  expect player.press(skip_to_verdict).contains("✓ Cuthbert: the pig shook down the abbot's pears")
 }
 
 test "the right witnesses clear her, in either order" {
   solution = cases.deal(9).solution
   var player = in_court(each(solution, solution.reversed()))
-  expect player.press(" ".repeat(50)).contains("I N N O C E N T")
+  expect player.press(skip_to_verdict).contains("I N N O C E N T")
 }
 
 test "the witnesses are sworn in the order that the question gave" {
@@ -71,21 +71,21 @@ test "an accusation that hangs on a circle doesn't stand, and she goes free as n
 
 test "after the third night, there's no way back to the village" {
   var player = on_the_first_morning()
-  for _ in 0..3 { _ = player.press(pace(12 * 60) + "\r") }
-  expect player.press("\x1b").contains("The morning of the trial")
+  for _ in 0..3 { _ = player.press(pace(12 * 60) + enter) }
+  expect player.press(esc).contains("The morning of the trial")
   expect player.press("n").contains("Notebook")
-  expect player.press("\x1b").contains("The morning of the trial")
+  expect player.press(esc).contains("The morning of the trial")
 }
 
 test "on the morning of the trial, the witnesses can still be changed" {
   var player = on_the_first_morning()
   player.meet([:agnes, :cuthbert])
   player.summon([:agnes])
-  _ = player.press("\x1b")
+  _ = player.press(esc)
   player.idle_until(3, 18, 0)
   expect player.press("").contains("The morning of the trial")
   player.summon([:agnes, :cuthbert])
-  _ = player.press("ty")
+  _ = player.press(begin_trial)
   player.expect_trial_of([:cuthbert])
 }
 
@@ -93,16 +93,16 @@ test "a retry has the same case, and none of what was learned or spent" (number:
   var player = on_the_first_morning(number)
   fresh = Inquiry.new(cases.deal(number))
   player.hurry_to(:cuthbert)
-  _ = player.press("\r\rb\x1b")
+  _ = player.press("{enter}{enter}b{esc}")
   player.summon([:cuthbert])
-  expect player.press("ty" + " ".repeat(50) + "r").contains("Case {number}:")
+  expect player.press("{begin_trial}{skip_to_verdict}r").contains("Case {number}:")
   expect player.app.inquiry == fresh
 }
 
 test "after the verdict, a solution can be seen and the case tried again" {
   var player = in_court([:cuthbert])
   expect not player.press("vrn").contains("You might have called")
-  screen = player.press(" ".repeat(50) + "v")
+  screen = player.press("{skip_to_verdict}v")
   expect screen.contains("You might have called") and screen.contains("✗ Brother Odo")
   expect player.press("r").contains("Case 9:") and player.app.inquiry.met.is_empty()
 }
@@ -111,7 +111,7 @@ test "the solution that's shown has three names, and every accusation defeated" 
   number: CaseNumber,
 ) {
   var player = on_the_first_morning(number)
-  screen = player.read("cty" + " ".repeat(50) + "v")
+  screen = player.read("c{begin_trial}{skip_to_verdict}v")
   statements = player.app.inquiry.case.statements
   heading = screen.cut_text("✗").0
   named = people.villagers.filter(person => heading.contains(person.called))
@@ -124,7 +124,7 @@ test "the solution that's shown has three names, and every accusation defeated" 
 
 test "the case after the last is the first" {
   var player = on_the_first_morning(cases.case_count)
-  expect player.press("cty" + " ".repeat(50) + "n").contains("Case 1:")
+  expect player.press("c{begin_trial}{skip_to_verdict}n").contains("Case 1:")
 }
 
 table expected_heading(verdict: Verdict) -> Str {
@@ -149,7 +149,7 @@ fn Player.expect_testimony(edit self, statements: [Statement], person: Person) {
 
   news = court.said_by(statements, person).count(id => not @app.inquiry.notebook.heard.has(id))
   expect screen.count("(news to you!)") == news
-  _ = @press("\r")
+  _ = @press(enter)
 }
 
 // Pages through the deliberation, and returns the statements that the judge ruled on aloud.
@@ -166,7 +166,7 @@ fn Player.expect_rulings(edit self, statements: [Statement], hearing: Hearing) -
       ruled.push(id)
     }
 
-    screen = @read("\r")
+    screen = @read(enter)
   }
 
   ruled
@@ -221,11 +221,11 @@ test "the trial hears those who were summoned, and shows the court's rulings" (
     // If night fell on the way, this goes on in the morning.
     player.sleep_if_night()
     player.hurry_to(person)
-    _ = player.press("\x1b")
+    _ = player.press(esc)
   }
 
   player.sleep_if_night()
   player.summon([dismissed] + witnesses.first_items(2) + [dismissed] + witnesses[min(count, 2)..])
-  _ = player.press("ty")
+  _ = player.press(begin_trial)
   player.expect_trial_of(witnesses)
 }

@@ -1,5 +1,5 @@
 import ./cases { CaseNumber }
-import ./keyboard { pace }
+import ./keyboard { enter, go_to_bede, pace }
 import ./people { Person }
 import ./player { Player, on_the_first_morning }
 
@@ -18,12 +18,12 @@ test "quitting in the middle of a case has to be confirmed" {
 
 test "the charges are read before the first day, and all of the advice fits the screen" {
   var player = Player(9)
-  screen = player.press("\r")
+  screen = player.press(enter)
   expect screen.contains("on the cabbages:") and screen.contains("on the marrow:")
   expect player.press("?").contains("always clear her.")
   expect player.read().contains("Press g to go straight to anyone on the map, or to bed.")
   expect player.read().contains("Press u to take back your last journey")
-  expect player.press("\r").contains("Day 1 of 3, 6:00")
+  expect player.press(enter).contains("Day 1 of 3, 6:00")
 }
 
 type Columns = Int where 1 <= it <= 120
@@ -43,7 +43,7 @@ test "no keys or sizes break the game's rules" (number: CaseNumber, moves: List<
         player.session.send_event(events[choice % events.size])
       }
       :visit(person) => if not player.app.is_confirming_quit { player.visit(person) }
-      :journey => if player.app.screen is :village { _ = player.press("aaaag\r") }
+      :journey => if player.app.screen is :village { _ = player.press(go_to_bede) }
       :undo => _ = player.press("u")
       :pace => if player.app.screen is :village { _ = player.press(pace(4 * 60)) }
       :resize(columns, rows) => player.session.resize((columns, rows))

@@ -1,21 +1,23 @@
 import ./cases { CaseNumber }
 import ./court
-import ./keyboard { pace, sleep_until_morning }
+import ./keyboard {
+  down, end, enter, esc, go_to_cuthbert, left, pace, right, sleep_until_morning, up,
+}
 import ./player { Player, on_the_first_morning }
 import ./routes
 
 test "arrows, WASD and HJKL all walk, and the clock follows" {
   var player = on_the_first_morning(1)
-  expect player.press("\x1b[A\x1b[Dah").contains("Day 1 of 3, 6:08")
+  expect player.press("{up}{left}ah").contains("Day 1 of 3, 6:08")
   expect player.app.inquiry.spot == Spot { x: 33, y: 8 }
 }
 
 test "each walking key goes its own way" {
   (keys, dx, dy) = each(
-    (["\x1b[A", "w", "k"], 0, -1),
-    (["\x1b[B", "s", "j"], 0, 1),
-    (["\x1b[D", "a", "h"], -1, 0),
-    (["\x1b[C", "d", "l"], 1, 0),
+    ([up, "w", "k"], 0, -1),
+    ([down, "s", "j"], 0, 1),
+    ([left, "a", "h"], -1, 0),
+    ([right, "d", "l"], 1, 0),
   )
 
   for key in keys {
@@ -40,7 +42,7 @@ test "the map shows those who are near, have been met or have a lead" (
   var player = on_the_first_morning(number)
   player.buy_ale_for([first])
   player.hurry_to(second)
-  rows = player.press("\x1b").lines()
+  rows = player.press(esc).lines()
   inquiry = player.app.inquiry
   for person in Person.all {
     there = inquiry.post_of(person).spot
@@ -79,7 +81,7 @@ test "the caption names every lead, and where they are now" (
 test "no lead is cut off when there are many people in sight" {
   var player = on_the_first_morning()
   player.visit(:agnes)
-  screen = player.read("b\x1bs")
+  screen = player.read("b{esc}s")
   expect screen.contains("Cuthbert the smith, Hawise the baker. Leads: Brother Odo (abbey), ")
   expect screen.contains("Maud (orchard)")
 }
@@ -101,7 +103,7 @@ test "the map scrolls on a small terminal" {
 test "dusk ends the day, however long a key is held" {
   var player = on_the_first_morning(1)
   expect player.press(pace(14 * 60)).contains("Night falls on day 1")
-  expect player.press("\r").contains("Day 2 of 3, 6:00")
+  expect player.press(enter).contains("Day 2 of 3, 6:00")
 }
 
 // The squares that have this mark, on a screen with room for the whole map.
@@ -118,7 +120,7 @@ fn marked(screen: Str, mark: Char) -> Set<Spot> {
 
 fn after_a_journey_to_cuthbert() -> Player {
   var player = on_the_first_morning()
-  _ = player.press("aaaagj\r\x1b")
+  _ = player.press("{go_to_cuthbert}{esc}")
   player
 }
 
@@ -146,13 +148,13 @@ test "a step or a night's sleep clears the footprints" {
 test "footprints last until the advocate moves" {
   var player = after_a_journey_to_cuthbert()
   prints = marked(player.press(""), '•')
-  expect marked(player.press(each("w", "a\r\x1b", "g\r\x1b", "n\x1b")), '•') == prints
+  expect marked(player.press(each("w", "a{enter}{esc}", "g{enter}{esc}", "n{esc}")), '•') == prints
 }
 
 // Cuthbert's answer to the last charge gives a lead to Ralph, who is then first in the list.
 test "a second journey leaves only its own footprints" {
   var player = after_a_journey_to_cuthbert()
-  prints = marked(player.press("a\x1b[F\r\x1bg\r\x1b"), '•')
+  prints = marked(player.press("a{end}{enter}{esc}g{enter}{esc}"), '•')
   expect player.app.inquiry.neighbor() == :ralph
   expect prints.has(Spot { x: 22, y: 12 }) and prints.size == 56
 }
@@ -163,6 +165,6 @@ test "footprints don't cover someone who comes to work on them" {
   _ = player.press("a".repeat(10) + "s")
   post = village.post(:thurstan, :afternoon).spot
   expect player.app.inquiry.spot == post
-  screen = player.press("g\rb\x1b")
+  screen = player.press("g{enter}b{esc}")
   expect player.app.inquiry.footprints.has(post) and marked(screen, 'T') == Set.of([post])
 }
