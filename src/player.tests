@@ -3,10 +3,11 @@ import extra/term_ui as ui
 import extra/tui
 import ./app { App }
 import ./cases { CaseNumber }
-import ./keyboard { choose_row, enter, esc, key_for, take_the_case }
+import ./keyboard { choose_row, enter, esc, key_for, sleep_until_morning, take_the_case }
 import ./people { Person }
 import ./routes
 import ./view
+import ./village
 
 pub data Player { app: App, session: ui.Session }
 
@@ -33,6 +34,17 @@ pub fn Player.press(edit self, keys: Str) -> Text {
 pub fn on_the_first_morning(number: CaseNumber = 9, size: (Int, Int) = (80, 24)) -> Player {
   var player = Player(number, size)
   _ = player.press(take_the_case)
+  player
+}
+
+// On the second day, at the start, with all twelve met and no leads.
+pub fn knowing_everyone(number: CaseNumber, hour: Int, minute: Int) -> Player {
+  var player = on_the_first_morning(number)
+  player.meet([:bede, :odo, :agnes, :hawise, :thurstan, :cuthbert])
+  player.meet([:edith, :joan, :maud, :ralph, :gilbert, :wat])
+  _ = player.press(sleep_until_morning)
+  player.idle_until(2, hour, minute)
+  expect player.app.inquiry.met.size == 12 and player.app.inquiry.spot == village.lodging
   player
 }
 
@@ -102,4 +114,26 @@ pub fn Player.summon(edit self, witnesses: [Person]) {
     row = people.villagers.find(person) else panic("a witness is a villager")
     _ = @press(choose_row(row))
   }
+}
+
+// Types the keys, and returns the words in each row of "Where to?".
+pub fn Player.rows(edit self, keys: Str = "") -> List<Text> {
+  lines = @press(keys).lines().map(line => line.words().list().join(" "))
+  heading = lines.find("Where to?") else panic("the list isn't up")
+  last = lines.find("Go to bed") else panic("bed is always listed")
+  copy lines[heading + 2..=last]
+}
+
+// From "Where to?", selects this person's row and presses Enter.
+pub fn Player.journey_to(edit self, person: Person) -> Text {
+  row = @rows().find_where(words => words.starts_with(person.called)) else panic("not listed")
+  @read(choose_row(row))
+}
+
+// In case 9, Cuthbert's answer about the marrow gives a lead to Ralph.
+pub fn Player.ask_about_the_marrow(edit self) {
+  statements = @app.inquiry.case.statements
+  charge = statements.find_where(each => each.is_accusation and each.script.subject == "the marrow")
+  _ = @ask(charge else panic("that's one of the charges"))
+  _ = @press(enter)
 }
