@@ -1,6 +1,8 @@
+// The question that comes before the trial.
 import ./cases { CaseNumber }
 import ./keyboard { begin_trial, down, enter, esc, every_key, skip_to_verdict }
-import ./player { Player, on_the_first_morning }
+import ./people { Person }
+import ./player { on_the_first_morning }
 
 // Every word on the screen, so that a test also shows what the question leaves unsaid.
 fn question(stakes: Str) -> Text {
