@@ -64,3 +64,11 @@ test "the last minutes of a day can be given up too" {
   expect player.read(choose_bed) == question("You would give up 2 minutes of daylight today.")
   expect player.press("y").contains("Night falls on day 2")
 }
+
+test "only Enter ends the night" {
+  var player = on_the_first_morning()
+  night = player.press("{choose_bed}y")
+  expect player.read().contains("eats your second-best pen")
+  for key in [" ", "a", "u", "g", esc] { expect player.press(key) == night }
+  expect player.press(enter).contains("Day 2 of 3, 6:00")
+}

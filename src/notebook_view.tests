@@ -1,5 +1,5 @@
 import ./cases { CaseNumber }
-import ./keyboard { choose_row, end, enter, esc, home }
+import ./keyboard { choose_row, end, enter, esc, go_to_cuthbert, home }
 import ./people { Person }
 import ./player { Player, on_the_first_morning }
 import ./statements { Statement }
@@ -28,6 +28,24 @@ test "a lead says where to look, and keeps its words back" {
   expect screen.contains("Look for Ralph the shepherd at the sheepfold")
   expect not screen.contains(player.app.inquiry.case.statements[player.app.topic].script.gist)
   expect player.press(enter).contains("whom you haven't met")
+}
+
+test "Enter isn't offered on a monk's claim, and is refused" {
+  var player = on_the_first_morning()
+  expect player.selection("n").contains("Brother Bede:")
+  expect not player.press("").lines()[23].contains("enter")
+  screen = player.read(enter)
+  expect screen.ends_with("The monks will testify whether you like it or not.")
+  expect screen.contains("Summoned: nobody") and player.app.inquiry.summoned.is_empty()
+}
+
+test "claims that were told over ale are worth asking about, and a lead isn't" {
+  var player = on_the_first_morning()
+  lines = player.press("{go_to_cuthbert}b{esc}n").lines()
+  his = lines.filter(line => line.contains("Cuthbert: "))
+  expect his.size == 4 and his.all(line => line.contains("worth asking"))
+  lead = lines.first_where(line => line.contains("Ralph has something to say"))
+  expect lead is some(line) and not line.contains("worth asking")
 }
 
 test "reading takes no time" {

@@ -187,6 +187,18 @@ test "u is refused after a question, a jug of ale or a night" {
   player.be_refused(no_journey)
 }
 
+test "a question that a doubled Enter asked ends the chance too" {
+  var player = on_the_first_morning()
+  screen = player.read("{go_to_bede}{enter}")
+  expect screen.contains(
+    "You ask Brother Bede who disputes the claim that the pig was seen eating the cabbages."
+  )
+  expect screen.contains("Day 1 of 3, 6:54")
+  _ = player.press(esc)
+  player.be_refused(no_journey)
+  expect player.press("").contains("Day 1 of 3, 6:54")
+}
+
 test "u is refused while the stranger whom the journey found is summoned" {
   var player = on_the_first_morning()
   _ = player.press("{go_to_cuthbert}{esc}")

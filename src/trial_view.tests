@@ -3,7 +3,7 @@ import ./cases { CaseNumber }
 import ./court { Hearing }
 import ./inquiry { Inquiry }
 import ./judge { Finding }
-import ./keyboard { begin_trial, enter, esc, left, pace, skip_to_verdict }
+import ./keyboard { begin_trial, enter, esc, left, pace, right, skip_to_verdict }
 import ./people
 import ./player { Player, on_the_first_morning }
 import ./statements { Statement }
@@ -97,6 +97,21 @@ test "a retry has the same case, and none of what was learned or spent" (number:
   player.summon([:cuthbert])
   expect player.press("{begin_trial}{skip_to_verdict}r").contains("Case {number}:")
   expect player.app.inquiry == fresh
+}
+
+test "q asks first until the verdict, and the verdict's keys work only there" {
+  var player = in_court([], number: 196)
+  expect player.read(right).contains("Brother Bede has nothing to add, and adds it in Latin.")
+  expect player.press("q").contains("Abandon your client?")
+  last_page = player.press("n{skip_to_verdict}")
+  expect last_page.contains("G U I L T Y")
+  for key in [enter, right] { expect player.press(key) == last_page }
+  last_ruling = player.press(left)
+  expect last_ruling.contains("The judge considers the marrow") and last_ruling.contains("►")
+  for key in ["v", "r", "n"] { expect player.press(key) == last_ruling }
+  expect player.press(right) == last_page and not player.session.has_quit()
+  _ = player.press("q")
+  expect player.session.has_quit()
 }
 
 test "after the verdict, a solution can be seen and the case tried again" {

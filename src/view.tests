@@ -1,7 +1,8 @@
 import ./cases { CaseNumber }
-import ./keyboard { enter, go_to_bede, pace }
+import ./keyboard { enter, esc, go_to_bede, go_to_cuthbert, pace, right }
 import ./people { Person }
 import ./player { Player, on_the_first_morning }
+import ./village { Spot }
 
 test "the title page introduces the client" {
   var player = Player(9)
@@ -14,6 +15,20 @@ test "quitting in the middle of a case has to be confirmed" {
   expect not player.press("n").contains("Abandon") and not player.session.has_quit()
   _ = player.press("qy")
   expect player.session.has_quit()
+}
+
+test "the map's keys do nothing while quitting is in question, and Esc gives the map back" {
+  var player = on_the_first_morning()
+  map = player.press("{go_to_cuthbert}{esc}")
+  asked = player.press("q")
+  before = player.app
+  expect asked.contains("Abandon your client?")
+  for key in [right, "u", "g", enter] { expect player.press(key) == asked and player.app == before }
+  expect player.press(esc) == map and map.contains("Day 1 of 3, 6:34")
+  screen = player.read("u")
+  expect screen.contains("Day 1 of 3, 6:08")
+    and screen.ends_with("You think better of going to Cuthbert.")
+  expect player.app.inquiry.spot == Spot { ..village.lodging, x: village.lodging.x - 4 }
 }
 
 test "the charges are read before the first day, and all of the advice fits the screen" {

@@ -6,6 +6,13 @@ import ./keyboard {
 import ./player { Player, on_the_first_morning }
 import ./routes
 
+// Types the keys, and returns the first line of the words under the map.
+fn Player.caption(edit self, keys: Str = "") -> Text {
+  lines = @press(keys).lines()
+  lines[1 + village.height..].first_where(line => not line.is_blank())?.trim()
+    else panic("it's missing")
+}
+
 test "arrows, WASD and HJKL all walk, and the clock follows" {
   var player = on_the_first_morning(1)
   expect player.press("{up}{left}ah").contains("Day 1 of 3, 6:08")
@@ -84,6 +91,21 @@ test "no lead is cut off when there are many people in sight" {
   screen = player.read("b{esc}s")
   expect screen.contains("Cuthbert the smith, Hawise the baker. Leads: Brother Odo (abbey), ")
   expect screen.contains("Maud (orchard)")
+}
+
+test "the caption says who I am just where a day begins" {
+  var player = on_the_first_morning()
+  expect player.caption().starts_with("You are the @.")
+  expect player.caption(left) == "In sight: Brother Bede the gardener."
+  expect player.caption(right).starts_with("You are the @.")
+  expect player.caption(sleep_until_morning).starts_with("You are the @.")
+  expect player.press("").contains("Day 2 of 3, 6:00")
+}
+
+test "a wall is blank around its name" {
+  var player = on_the_first_morning()
+  map = player.press("")
+  expect map.contains("▌    abbey     ▐") and not map.contains("▒")
 }
 
 test "people appear only when they're near" {
