@@ -1,5 +1,22 @@
-// How far the notebook's forecast can be trusted.
+// The notebook's forecast of the trial, and how far it can be trusted.
 part of inquiry
+
+spec fn will_testify(inquiry: Inquiry, id: Size) -> Bool {
+  statement = inquiry.case.statements.get(id) else return false
+  statement.speaker.is_monk or inquiry.summoned.has(statement.speaker)
+}
+
+// How the trial would go if the witnesses said only what's in the notebook.
+pub fn Inquiry.rehearse(self) -> Hearing {
+  claim every id: Size {
+    result.heard.has(id) == (@notebook.heard.has(id) and will_testify(self, id))
+  }
+
+  claim court.is_verdict_on(@case.statements, result)
+
+  testimony = court.hold_trial(@case.statements, @summoned).heard
+  court.decide(@case.statements, testimony.filter(id => @notebook.heard.has(id)))
+}
 
 // Whether two advocates, perhaps in different cases, have taken down the same things. A denial that
 // neither has heard may be in one case and not in the other.
