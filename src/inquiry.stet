@@ -52,19 +52,42 @@ pub type Inquiry {
   pub readonly summoned: List<Person> = [],
   pub readonly company: Company? = none,
 }
-  claim @summoned.size <= 3 and @summoned.all_distinct(person => person)
-  claim every person in @summoned { @met.has(person) and not person.is_monk }
-  // There are four pennies, and one has gone for each person who was heard out.
-  claim @pennies + @notebook.drained.size == 4
-  // Apart from the charges, the notebook quotes only people who have been met.
-  claim every id in @notebook.heard {
-    id < @case.statements.size
-      and (@met.has(@case.statements[id].speaker) or is_charge(@case.statements[id]))
+  // --- The case and the clock ---
+  claim every method { @case == old @case }
+
+  // Only taking back a journey turns the clock back.
+  claim every method except [take_back] {
+    @daylight.day > old @daylight.day
+      or (@daylight.day == old @daylight.day and @daylight.minute >= old @daylight.minute)
   }
 
-  // "Has told you all" is true, so such a witness has no surprise for the court.
-  claim every id, statement in @case.statements {
-    if @notebook.drained.has(statement.speaker) { @notebook.heard.has(id) }
+  // --- Moving ---
+  // Apart from making a journey or taking one back, the only ways to move are a step of two minutes
+  // onto open ground, and a night's sleep.
+  claim every method except [travel, take_back] {
+    @spot == old @spot
+      or ((@spot.x - old @spot.x).abs() + (@spot.y - old @spot.y).abs() == 1
+        and @spot.is_open()
+        and daylight.took(old @daylight, @daylight, 2))
+      or (@spot == village.lodging and @daylight.day == old @daylight.day + 1)
+  }
+
+  // A step by hand is one that the search for a journey considers, so it can't be a short cut.
+  claim every method except [travel, take_back, sleep] {
+    @spot == old @spot
+      or journeys.is_step(old @spot, @spot, journeys.shift_of(old @daylight.minute))
+  }
+
+  // --- Meeting people ---
+  // Nobody is met or spoken to from a distance or after dusk.
+  claim every method {
+    every person in @met { (old @met).has(person) or can_greet(old self, person) }
+  }
+
+  claim every method {
+    if @company is some(company) and @company != old @company {
+      can_greet(old self, company.person)
+    }
   }
 
   // Whoever is in conversation has been met, and the advocate still stands where they were found.
@@ -72,6 +95,37 @@ pub type Inquiry {
     @met.has(company.person) and is_within_reach(@spot, company.post.spot)
   }
 
+  // Nobody is forgotten, unless the journey that found them is taken back.
+  claim every method except [take_back] { @met.has_all(old @met) }
+
+  // --- The notebook and the purse ---
+  // Nothing is learned or spent except by a question or a jug of ale.
+  claim every method except [ask, buy_ale] {
+    identical(@notebook, old @notebook) and @pennies == old @pennies
+  }
+
+  // Apart from the charges, the notebook quotes only people who have been met.
+  claim every id in @notebook.heard {
+    id < @case.statements.size
+      and (@met.has(@case.statements[id].speaker) or is_charge(@case.statements[id]))
+  }
+
+  // There are four pennies, and one has gone for each person who was heard out.
+  claim @pennies + @notebook.drained.size == 4
+
+  // "Has told you all" is true, so such a witness has no surprise for the court.
+  claim every id, statement in @case.statements {
+    if @notebook.drained.has(statement.speaker) { @notebook.heard.has(id) }
+  }
+
+  // --- The witnesses ---
+  claim @summoned.size <= 3 and @summoned.all_distinct(person => person)
+  claim every person in @summoned { @met.has(person) and not person.is_monk }
+
+  // Only the player's own choice changes who will testify.
+  claim every method except [summon, dismiss] { @summoned == old @summoned }
+
+  // --- Taking back a journey ---
   // A journey that can be taken back was made today. Nothing has been heard from anyone whom it
   // found, and nobody who was known before it has been forgotten.
   claim if @departure is some(departure) {
@@ -97,52 +151,6 @@ pub type Inquiry {
   claim every method {
     (identical(@notebook, old @notebook) and @pennies == old @pennies)
       or time_gone_for_good(self) >= minutes_into_case(old @daylight) + 30
-  }
-
-  claim every method { @case == old @case }
-
-  // Only taking back a journey turns the clock back.
-  claim every method except [take_back] {
-    @daylight.day > old @daylight.day
-      or (@daylight.day == old @daylight.day and @daylight.minute >= old @daylight.minute)
-  }
-
-  // Apart from making a journey or taking one back, the only ways to move are a step of two minutes
-  // onto open ground, and a night's sleep.
-  claim every method except [travel, take_back] {
-    @spot == old @spot
-      or ((@spot.x - old @spot.x).abs() + (@spot.y - old @spot.y).abs() == 1
-        and @spot.is_open()
-        and daylight.took(old @daylight, @daylight, 2))
-      or (@spot == village.lodging and @daylight.day == old @daylight.day + 1)
-  }
-
-  // A step by hand is one that the search for a journey considers, so it can't be a short cut.
-  claim every method except [travel, take_back, sleep] {
-    @spot == old @spot
-      or journeys.is_step(old @spot, @spot, journeys.shift_of(old @daylight.minute))
-  }
-
-  // Only the player's own choice changes who will testify.
-  claim every method except [summon, dismiss] { @summoned == old @summoned }
-
-  // Nothing is learned or spent except by a question or a jug of ale.
-  claim every method except [ask, buy_ale] {
-    identical(@notebook, old @notebook) and @pennies == old @pennies
-  }
-
-  // Nobody is forgotten, unless the journey that found them is taken back.
-  claim every method except [take_back] { @met.has_all(old @met) }
-
-  // Nobody is met or spoken to from a distance or after dusk.
-  claim every method {
-    every person in @met { (old @met).has(person) or can_greet(old self, person) }
-  }
-
-  claim every method {
-    if @company is some(company) and @company != old @company {
-      can_greet(old self, company.person)
-    }
   }
 
 spec fn is_charge(statement: Statement) -> Bool {

@@ -4,7 +4,7 @@ part of inquiry
 spec fn minutes_into_case(light: Daylight) -> Int { (light.day - 1) * 24 * 60 + light.minute }
 
 // The earliest time to which the clock could still be turned back.
-spec fn time_gone_for_good(inquiry: Inquiry) -> Int {
+pub spec fn time_gone_for_good(inquiry: Inquiry) -> Int {
   minutes_into_case(inquiry.departure?.daylight else inquiry.daylight)
 }
 

@@ -36,7 +36,6 @@ pub spec fn can_ask(inquiry: Inquiry, topic: Size) -> Bool {
 }
 
 pub fn Inquiry.ask(edit self, topic: Size) -> Answer {
-  claim if old @daylight.minute >= daylight.dusk { fails and identical(@notebook, old @notebook) }
   claim succeeds == can_ask(old self, topic)
   claim if fails { identical(self, old self) }
 
@@ -83,7 +82,6 @@ pub spec fn can_buy_ale(inquiry: Inquiry) -> Bool {
 
 // Returns everything that the person knows.
 pub fn Inquiry.buy_ale(edit self) -> List<Size> {
-  claim if old @daylight.minute >= daylight.dusk { fails and identical(@notebook, old @notebook) }
   claim succeeds == can_buy_ale(old self)
   claim if fails { identical(self, old self) }
 
