@@ -257,7 +257,7 @@ pub fn App.travel(edit self, person: Person) {
   }
 
   claim identical(@inquiry.notebook, was.notebook) and @inquiry.pennies == was.pennies
-  claim inquiry.remembers_departure(was, @inquiry, person)
+  claim inquiry.remembers_journey(was, @inquiry, person)
 
   @inquiry.travel(person) catch refusal { return @refuse(refusal) }
   @greet(person)

@@ -34,8 +34,14 @@ pub type Refusal =
 // if noon calls them elsewhere.
 pub data Company { person: Person, post: village.Post }
 
-// How things stood when a journey to this person set out.
-pub data Departure { person: Person, spot: Spot, daylight: Daylight, met: Set<Person> }
+// A journey to this person: when it arrived, and all that taking it back has to restore.
+pub data LastJourney {
+  person: Person,
+  start: Spot,
+  set_out: Daylight,
+  met_before: Set<Person>,
+  arrival: Daylight,
+}
 
 pub type Inquiry {
   pub readonly case: Case,
@@ -43,8 +49,8 @@ pub type Inquiry {
   pub readonly spot: Spot = village.lodging,
   // The path of the journey that led to this spot, if one did.
   pub readonly footprints: List<Spot> = [],
-  // The last journey's, until it's taken back or more time is spent.
-  pub readonly departure: Departure? = none,
+  // This is kept until it's taken back. Ask `undoable_journey` whether it still can be.
+  last_journey: LastJourney? = none,
   pub readonly notebook: Notebook,
   pub readonly met: Set<Person> = Set(),
   pub readonly pennies: Size = purse,
@@ -126,23 +132,28 @@ pub type Inquiry {
   claim every method except [summon, dismiss] { @summoned == old @summoned }
 
   // --- Taking back a journey ---
+  // The clock is never behind the last arrival, so it can't come round to it again.
+  claim if @last_journey is some(journey) {
+    minutes_into_case(journey.arrival) <= minutes_into_case(@daylight)
+  }
+
   // A journey that can be taken back was made today. Nothing has been heard from anyone whom it
   // found, and nobody who was known before it has been forgotten.
-  claim if @departure is some(departure) {
-    departure.daylight.day == @daylight.day
-      and departure.daylight.minute < @daylight.minute < 18 * 60
-      and @met.has_all(departure.met)
+  claim if @last_journey is some(journey) and journey.arrival == @daylight {
+    journey.set_out.day == @daylight.day
+      and journey.set_out.minute < @daylight.minute < 18 * 60
+      and @met.has_all(journey.met_before)
       and every id in @notebook.heard {
-        departure.met.has(@case.statements[id].speaker) or is_charge(@case.statements[id])
+        journey.met_before.has(@case.statements[id].speaker) or is_charge(@case.statements[id])
       }
   }
 
   // The chance to take a journey back lasts just as long as the clock stands still.
   claim every method except [travel, take_back] {
     if @daylight == old @daylight {
-      identical(@departure, old @departure)
+      identical(@undoable_journey(), (old self).undoable_journey())
     } else {
-      @departure is none
+      @undoable_journey() is none
     }
   }
 
@@ -161,7 +172,7 @@ pub fn Inquiry.new(take case: Case) -> Inquiry {
   claim result.case == old case and result.spot == village.lodging
   claim result.daylight.day == 1 and result.daylight.minute == 6 * 60
   claim result.met.is_empty() and result.summoned.is_empty() and result.company is none
-  claim result.pennies == 4 and result.departure is none
+  claim result.pennies == 4 and result.undoable_journey() is none
   claim every person: Person {
     every topic: Size { not result.notebook.has_asked(person, topic) }
   }

@@ -168,6 +168,16 @@ test "the time for a step, a question, a jug of ale or a night is never given ba
   expect inquiry == before
 }
 
+test "the chance doesn't come back with the time of arrival, on that day or the next" {
+  var inquiry = near_the_forge()
+  inquiry.journey_to(:cuthbert)
+  arrival = inquiry.daylight.minute
+  if each(true, false) { _ = inquiry.take_back() } else { _ = inquiry.sleep() }
+  while inquiry.daylight.minute < arrival { _ = inquiry.walk(:west) }
+  expect inquiry.daylight.minute == arrival
+  expect inquiry.take_back() fails :no_journey
+}
+
 test "what takes no time leaves the chance to take a journey back" {
   var inquiry = near_the_forge()
   inquiry.journey_to(:cuthbert)

@@ -1,27 +1,19 @@
 // Making a journey, and taking the last one back.
 part of inquiry
 
-spec fn minutes_into_case(light: Daylight) -> Int { (light.day - 1) * 24 * 60 + light.minute }
-
-// The earliest time to which the clock could still be turned back.
-pub spec fn time_gone_for_good(inquiry: Inquiry) -> Int {
-  minutes_into_case(inquiry.departure?.daylight else inquiry.daylight)
-}
-
 pub fn Inquiry.ways(self) -> Ways { Ways.new(@spot, @daylight) }
 
 // Whether a journey that took any time is now the last, and one that took none has left it as it
 // was.
-pub spec fn remembers_departure(before: Inquiry, after: Inquiry, person: Person) -> Bool {
+pub spec fn remembers_journey(before: Inquiry, after: Inquiry, person: Person) -> Bool {
   if after.daylight == before.daylight {
-    identical(after.departure, before.departure) and after.spot == before.spot
+    identical(after.undoable_journey(), before.undoable_journey()) and after.spot == before.spot
   } else {
-    identical(after.departure, some(Departure {
-      person,
-      spot: before.spot,
-      daylight: before.daylight,
-      met: before.met,
-    }))
+    after.undoable_journey() is some(journey)
+      and journey.person == person
+      and journey.start == before.spot
+      and journey.set_out == before.daylight
+      and identical(journey.met_before, before.met)
   }
 }
 
@@ -41,37 +33,57 @@ pub fn Inquiry.travel(edit self, person: Person) {
   }
 
   claim @daylight.day == was.daylight.day and identical(@met, was.met)
-  claim remembers_departure(was, self, person)
+  claim remembers_journey(was, self, person)
 
   if not @people_on_map().has(person) { fail Refusal.not_found }
   journey = @ways().journey_to(person) else fail Refusal.not_today
-  if journey.arrival > @daylight.minute {
-    @departure = Departure { person, spot: @spot, daylight: @daylight, met: @met }
+  set_out = @daylight
+  @daylight.pass_until(journey.arrival)
+  if @daylight != set_out {
+    @last_journey = LastJourney {
+      person,
+      start: @spot,
+      set_out,
+      met_before: @met,
+      arrival: @daylight,
+    }
   }
 
-  @daylight.pass_until(journey.arrival)
   end = journey.path[journey.path.size - 1]
   if end != @spot { @footprints = journey.path }
   (@spot, @company) = (end, none)
 }
 
+// Spending any time ends the chance to take a journey back.
+pub fn Inquiry.undoable_journey(self) -> read LastJourney? {
+  if @last_journey is some(journey) and journey.arrival == @daylight { journey } else { none }
+}
+
+spec fn minutes_into_case(light: Daylight) -> Int { (light.day - 1) * 24 * 60 + light.minute }
+
+// The earliest time to which the clock could still be turned back.
+pub spec fn time_gone_for_good(inquiry: Inquiry) -> Int {
+  minutes_into_case(inquiry.undoable_journey()?.set_out else inquiry.daylight)
+}
+
 // A witness has to have been met, so the journey that found one stands until they're dismissed.
 pub fn Inquiry.can_take_back(self) -> Bool {
   claim result
-    == (@departure is some(departure) and every person in @summoned { departure.met.has(person) })
+    == (@undoable_journey() is some(journey)
+      and every person in @summoned { journey.met_before.has(person) })
 
-  @departure is some(departure) and @summoned.all(person => departure.met.has(person))
+  @undoable_journey() is some(journey) and @summoned.all(person => journey.met_before.has(person))
 }
 
 // Whether all is as it was when the journey to this person set out, and the chance is used up.
 pub spec fn is_taken_back(before: Inquiry, after: Inquiry, person: Person) -> Bool {
-  before.departure is some(departure)
-    and person == departure.person
-    and after.spot == departure.spot
-    and after.daylight == departure.daylight
-    and identical(after.met, departure.met)
+  before.undoable_journey() is some(journey)
+    and person == journey.person
+    and after.spot == journey.start
+    and after.daylight == journey.set_out
+    and identical(after.met, journey.met_before)
     and after.footprints.is_empty()
-    and after.departure is none
+    and after.undoable_journey() is none
 }
 
 // Undoes the last journey and any first meeting that it led to. Returns the person it went to.
@@ -80,9 +92,9 @@ pub fn Inquiry.take_back(edit self) -> Person {
   claim if fails { identical(self, old self) }
   claim if succeeds { is_taken_back(old self, self, result) }
 
-  departure = @departure else fail Refusal.no_journey
+  journey = copy @undoable_journey() else fail Refusal.no_journey
   if not @can_take_back() { fail Refusal.found_a_witness }
-  (@spot, @daylight, @met) = (departure.spot, departure.daylight, departure.met)
-  (@footprints, @departure, @company) = ([], none, none)
-  departure.person
+  (@spot, @daylight, @met) = (journey.start, journey.set_out, journey.met_before)
+  (@footprints, @last_journey, @company) = ([], none, none)
+  journey.person
 }

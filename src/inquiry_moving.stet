@@ -23,10 +23,7 @@ pub fn Inquiry.walk(edit self, direction: Direction) -> Person? {
 
   next = @spot.toward(direction)
   if village.worker_at(next, @daylight.shift()) is some(person) { return person }
-  if next.is_open() and @daylight.spend(:step) {
-    (@spot, @footprints, @departure, @company) = (next, [], none, none)
-  }
-
+  if next.is_open() and @daylight.spend(:step) { (@spot, @footprints, @company) = (next, [], none) }
   none
 }
 
@@ -34,10 +31,9 @@ pub fn Inquiry.go_to_bed(edit self) {
   proved require not @daylight.is_dark()
 
   claim @daylight.day == old @daylight.day and @daylight.minute == 18 * 60
-  claim identical(self, Inquiry { ..old self, daylight: @daylight, departure: none })
+  claim identical(self, Inquiry { ..old self, daylight: @daylight })
 
   @daylight.pass_until(daylight.dusk)
-  @departure = none
 }
 
 // Returns false if the three days are over.
@@ -52,7 +48,7 @@ pub fn Inquiry.sleep(edit self) -> Bool {
   }
 
   if not @daylight.sleep() { return false }
-  (@spot, @footprints, @departure, @company) = (village.lodging, [], none, none)
+  (@spot, @footprints, @company) = (village.lodging, [], none)
   true
 }
 

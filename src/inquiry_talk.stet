@@ -69,7 +69,6 @@ pub fn Inquiry.ask(edit self, topic: Size) -> Answer {
   if not @notebook.is_topic(@case.statements, person, topic) { fail Refusal.not_a_topic }
   if @notebook.has_asked(person, topic) { fail Refusal.asked_before }
   if not @daylight.spend(:question) { fail Refusal.too_dark }
-  @departure = none
   @notebook.ask(@case.statements, person, topic)
 }
 
@@ -109,7 +108,6 @@ pub fn Inquiry.buy_ale(edit self) -> List<Size> {
   if @notebook.drained.has(person) { fail Refusal.told_everything }
   if @pennies == 0 { fail Refusal.no_money }
   if not @daylight.spend(:jug_of_ale) { fail Refusal.too_dark }
-  @departure = none
   @pennies -= 1
   @notebook.hear_out(@case.statements, person)
 }

@@ -69,9 +69,10 @@ test "no keys or sizes break the game's rules" (number: CaseNumber, moves: List<
 
     after = player.app.inquiry
     if (after.daylight.day, after.daylight.minute) < (before.daylight.day, before.daylight.minute) {
-      departure = before.departure else panic("the clock went back with no journey to take back")
-      expect after.daylight == departure.daylight and after.spot == departure.spot
-      expect after.notebook == before.notebook and player.app.thought_better_of == departure.person
+      journey =
+        before.undoable_journey() else panic("the clock went back with no journey to take back")
+      expect after.daylight == journey.set_out and after.spot == journey.start
+      expect after.notebook == before.notebook and player.app.thought_better_of == journey.person
     }
 
     expect after.spot.is_open() and after.notebook.heard.has_all(before.notebook.heard)
