@@ -29,6 +29,9 @@ pub type Screen =
 // The screens that hold nothing, and that a key may open without any time passing.
 pub type Page = Screen where it is :charges | :help | :notebook | :summons | :solution
 
+// A line about what the last key did, which shows until the next one.
+pub type Notice = refused(Refusal) | took_back_journey(to: Person)
+
 pub type App {
   pub readonly inquiry: Inquiry,
   pub readonly screen: Screen = :title,
@@ -39,10 +42,7 @@ pub type App {
   // The row that's selected in "Where to?".
   pub destination: Destination = :bed,
   pub readonly is_day_of_trial: Bool = false,
-  // Why the last key did nothing.
-  pub refusal: Refusal? = none,
-  // The person to whom a journey went, if the last key took it back.
-  pub thought_better_of: Person? = none,
+  pub notice: Notice? = none,
   pub is_confirming_quit: Bool = false,
 }
   // The trial on the screen is of this case, with just the witnesses who were summoned.
@@ -164,7 +164,7 @@ pub fn App.ask(edit self, person: Person) {
         answer,
       )
   } else {
-    @refusal is not none and identical(@inquiry, old @inquiry)
+    @notice is some(:refused(_)) and identical(@inquiry, old @inquiry)
   }
 
   answer = @inquiry.ask(@topic) catch refusal { return @refuse(refusal) }
@@ -179,7 +179,7 @@ pub fn App.buy_ale(edit self, person: Person) {
       told.has(id) == (statement.speaker == person)
     }
   } else {
-    @refusal is not none and identical(@inquiry, old @inquiry)
+    @notice is some(:refused(_)) and identical(@inquiry, old @inquiry)
   }
 
   told = @inquiry.buy_ale() catch refusal { return @refuse(refusal) }
@@ -226,7 +226,7 @@ pub fn App.list_destinations_at(edit self, person: Person) {
   claim if @inquiry.people_on_map().has(person) {
     identical(self, App { ..old self, screen: :destinations, destination: :person(person) })
   } else {
-    identical(self, App { ..old self, refusal: :not_found })
+    identical(self, App { ..old self, notice: :refused(:not_found) })
   }
 
   if not @inquiry.people_on_map().has(person) { return @refuse(:not_found) }
@@ -246,7 +246,7 @@ pub fn App.travel(edit self, person: Person) {
           and @inquiry.spot == journey.path[journey.path.size - 1]
           and @inquiry.company == some(Company { person, post: journey.post })
       } else {
-        @screen is :destinations and @refusal is not none
+        @screen is :destinations and @notice is some(:refused(_))
       }
     }
   }
@@ -266,17 +266,17 @@ pub fn App.travel(edit self, person: Person) {
 pub fn App.take_back(edit self) {
   claim if (old @inquiry).can_take_back() {
     @screen is :village
-      and @thought_better_of is some(person)
+      and @notice is some(:took_back_journey(person))
       and inquiry.is_taken_back(old @inquiry, @inquiry, person)
   } else {
-    @refusal is not none and identical(self, App { ..old self, refusal: @refusal })
+    @notice is some(:refused(_)) and identical(self, App { ..old self, notice: @notice })
   }
 
   claim identical(@inquiry.notebook, old @inquiry.notebook)
   claim @inquiry.pennies == old @inquiry.pennies
 
   person = @inquiry.take_back() catch refusal { return @refuse(refusal) }
-  (@screen, @thought_better_of) = (:village, person)
+  (@screen, @notice) = (:village, :took_back_journey(person))
 }
 
 pub fn App.propose_bed(edit self) {
@@ -343,4 +343,4 @@ pub fn App.retry(edit self) { @start_case(@inquiry.case.number) }
 
 pub fn App.next_case(edit self) { @start_case(@inquiry.case.number % cases.case_count + 1) }
 
-fn App.refuse(edit self, refusal: Refusal) { @refusal = refusal }
+fn App.refuse(edit self, refusal: Refusal) { @notice = :refused(refusal) }

@@ -227,7 +227,7 @@ test "u goes back to the game as it was before the last journey" (hour: Hour, de
       expect after.notebook == game.notebook and after.pennies == game.pennies
       expect after.summoned == before.summoned and after.footprints.is_empty()
     } else if deed is :undo {
-      expect after == before and player.app.refusal is not none
+      expect after == before and player.app.notice is some(:refused(_))
     } else if after.daylight != before.daylight {
       saved = if deed is :go(_) { before } else { none }
     }

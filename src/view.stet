@@ -1,6 +1,6 @@
 // Chooses the screen to show, and handles the keys that the screens share.
 import extra/term_ui as ui
-import ./app { App }
+import ./app { App, Notice }
 import ./destinations_view
 import ./inquiry { Refusal }
 import ./look
@@ -29,6 +29,13 @@ table refusal_text(refusal: Refusal) -> Str {
   :monk            => "The monks will testify whether you like it or not."
   :not_met         => "You can't summon someone whom you haven't met."
   :bench_is_full   => "The court will hear only three witnesses. Dismiss one first."
+}
+
+fn notice_text(notice: Notice) -> Text {
+  match notice {
+    :refused(refusal) => refusal_text(refusal)
+    :took_back_journey(person) => "You think better of going to {person.called}."
+  }
 }
 
 // This runs again after every key, so the state may change only inside a handler.
@@ -64,9 +71,9 @@ pub fn show(edit app: App) {
     App.go_to_bed called
   }
 
-  // A refusal, or word of a journey that was taken back, is shown until the next key.
+  // A notice lasts until the next key.
   ui.intercept_keys(_ => {
-    (app.refusal, app.thought_better_of) = (none, none)
+    app.notice = none
     false
   })
 
@@ -79,10 +86,8 @@ pub fn show(edit app: App) {
       }
 
       ui.column(padding: (1, 0), () => {
-        if app.refusal is some(why) {
-          ui.text(refusal_text(why), style: look.gold)
-        } else if app.thought_better_of is some(person) {
-          ui.text("You think better of going to {person.called}.", style: look.gold)
+        if app.notice is some(notice) {
+          ui.text(notice_text(notice), style: look.gold)
         } else {
           ui.key_help()
         }

@@ -72,7 +72,8 @@ test "no keys or sizes break the game's rules" (number: CaseNumber, moves: List<
       journey =
         before.undoable_journey() else panic("the clock went back with no journey to take back")
       expect after.daylight == journey.set_out and after.spot == journey.start
-      expect after.notebook == before.notebook and player.app.thought_better_of == journey.person
+      expect after.notebook == before.notebook
+        and player.app.notice == :took_back_journey(journey.person)
     }
 
     expect after.spot.is_open() and after.notebook.heard.has_all(before.notebook.heard)
