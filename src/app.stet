@@ -10,18 +10,20 @@ import ./village { Direction }
 
 pub type Exchange = question(topic: Size, Answer) | ale(told: List<Size>)
 
+// What can't be taken back, and so is done only when the player has been asked and said yes.
+pub type Proposal = bed | trial
+
 pub type Screen =
   | title
   | charges
   | help
   | village
   | destinations
-  | confirming_bed
   | topics(Person)
   | exchange(Person, Exchange)
   | notebook
   | summons
-  | confirming_trial
+  | confirming(Proposal)
   | night
   | trial(Trial)
   | solution
@@ -80,7 +82,9 @@ pub type App {
     }
   }
 
-  claim if @screen is :village | :destinations | :confirming_bed { not @inquiry.daylight.is_dark() }
+  claim if @screen is :village | :destinations | :confirming(:bed) {
+    not @inquiry.daylight.is_dark()
+  }
   claim if @screen is :night { @inquiry.daylight.is_dark() }
   claim if @is_day_of_trial { @inquiry.daylight.day == 3 and @inquiry.daylight.is_dark() }
 
@@ -126,7 +130,7 @@ pub fn App.is_mid_case(self) -> Bool {
 }
 
 // Whether a question is up that has to be answered before any other key works.
-pub fn App.is_awaiting_answer(self) -> Bool { @screen is :confirming_trial | :confirming_bed }
+pub fn App.is_awaiting_answer(self) -> Bool { @screen is :confirming(_) }
 
 pub fn App.open(edit self, page: Page) { @screen = page }
 
@@ -279,24 +283,29 @@ pub fn App.take_back(edit self) {
   (@screen, @notice) = (:village, :took_back_journey(person))
 }
 
-pub fn App.propose_bed(edit self) {
-  proved require @screen is :destinations
+pub fn App.propose(edit self, proposal: Proposal) {
+  proved require (@screen, proposal) is (:destinations, :bed) | (:summons, :trial)
 
-  claim identical(self, App { ..old self, screen: :confirming_bed })
+  claim identical(self, App { ..old self, screen: :confirming(proposal) })
 
-  @screen = :confirming_bed
+  @screen = :confirming(proposal)
 }
 
-pub fn App.stay_up(edit self) {
-  proved require @screen is :confirming_bed
+// Goes back to the list in which the proposal was made.
+pub fn App.decline(edit self, proposal: Proposal) {
+  proved require @screen == :confirming(proposal)
 
-  claim identical(self, App { ..old self, screen: :destinations })
+  claim identical(self, App { ..old self, screen: @screen })
+  claim (proposal, @screen) is (:bed, :destinations) | (:trial, :summons)
 
-  @screen = :destinations
+  @screen = match proposal {
+    :bed => :destinations
+    :trial => :summons
+  }
 }
 
 pub fn App.go_to_bed(edit self) {
-  proved require @screen is :confirming_bed
+  proved require @screen is :confirming(:bed)
 
   claim @screen is :night and @inquiry.daylight.minute == 18 * 60
 
@@ -311,16 +320,8 @@ pub fn App.end_night(edit self) {
   @screen = outside(@inquiry, @is_day_of_trial)
 }
 
-pub fn App.propose_trial(edit self) {
-  proved require @screen is :summons
-
-  claim identical(self, App { ..old self, screen: :confirming_trial })
-
-  @screen = :confirming_trial
-}
-
 pub fn App.begin_trial(edit self) {
-  proved require @screen is :confirming_trial
+  proved require @screen is :confirming(:trial)
 
   claim @screen is :trial(_) and identical(@inquiry, old @inquiry)
 

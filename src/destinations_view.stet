@@ -1,4 +1,4 @@
-// "Where to?", and the question that comes before going to bed.
+// "Where to?": the list from which a journey is made, or bed is chosen.
 import extra/term_ui as ui
 import extra/tui { Style }
 import ./app { App }
@@ -27,7 +27,7 @@ pub fn show(edit app: App) {
   if look.is_going_on("go") {
     match app.destination {
       :person(person) => app.travel(person)
-      :bed => app.propose_bed()
+      :bed => app.propose(:bed)
     }
   } else if ui.is_pressed(:escape, help: "close") {
     app.go_outside()
@@ -48,21 +48,4 @@ fn line(rows: [Row], destination: Destination, now: Int) {
 fn place_and_time(journey: Journey, now: Int) -> Text {
   time = if journey.arrival == now { "now" } else { daylight.clock_time(journey.arrival) }
   journey.post.place.pad_end(12) + time.pad_start(5)
-}
-
-pub fn confirm_bed(edit app: App) {
-  proved require app.screen is :confirming_bed
-
-  light = app.inquiry.daylight
-  look.page("Go to bed?", () => {
-    left = daylight.hours_and_minutes(light.minutes_left_today())
-    ui.text("You would give up {left} of daylight today.")
-    if light.is_last_day() { ui.text("The trial comes next.") }
-  })
-
-  if ui.is_pressed(:char('y'), help: "go to bed") {
-    app.go_to_bed()
-  } else if ui.is_pressed(:char('n'), help: "go back") or ui.is_pressed(:escape, help: "go back") {
-    app.stay_up()
-  }
 }

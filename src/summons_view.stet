@@ -1,11 +1,8 @@
-// The list of villagers, from which the witnesses are chosen, and the question that comes before
-// the trial.
+// The list of villagers, from which the witnesses are chosen.
 import extra/term_ui as ui
 import extra/tui { Run, Style }
 import ./app { App }
-import ./cases
 import ./court
-import ./daylight
 import ./inquiry { Inquiry }
 import ./look
 import ./notebook_view
@@ -33,7 +30,7 @@ pub fn show(edit app: App) {
   if ui.is_pressed(:char('n'), help: "notebook") {
     app.open(:notebook)
   } else if ui.is_pressed(:char('t'), help: "begin the trial") {
-    app.propose_trial()
+    app.propose(:trial)
   }
 
   if not app.is_day_of_trial
@@ -87,37 +84,4 @@ fn details(inquiry: Inquiry, person: Person) {
       wraps: false,
     )
   }
-}
-
-// This takes the place of the list, whose forecast would say how the trial will go.
-pub fn confirm_trial(edit app: App) {
-  proved require app.screen is :confirming_trial
-
-  // Whatever the answer, only the screen changes.
-  claim app.screen is :confirming_trial | :summons | :trial(_)
-  claim identical(app.inquiry, old app.inquiry) and app.witness == old app.witness
-
-  look.page("Begin the trial?", () => stakes(app.inquiry))
-  if ui.is_pressed(:char('y'), help: "begin the trial") { app.begin_trial() }
-  if ui.is_pressed(:char('n'), help: "go back") or ui.is_pressed(:escape, help: "go back") {
-    app.open(:summons)
-  }
-}
-
-// Who would be sworn, and what would go unused.
-fn stakes(inquiry: Inquiry) {
-  names = inquiry.summoned.map(person => person.called).join(", then ")
-  ui.text(if names.is_empty() { "Nobody is summoned." } else { "You have summoned {names}." })
-  if empty_places(cases.max_witnesses - inquiry.summoned.size) is some(words) { ui.text(words) }
-  left = inquiry.daylight.minutes_left()
-  if left > 0 {
-    ui.text("You would give up {daylight.hours_and_minutes(left)} of daylight.")
-  }
-}
-
-table empty_places(count: Int) -> Str? {
-  1    => "One place is empty."
-  2    => "Two places are empty."
-  3    => "All three places are empty."
-  else => none
 }

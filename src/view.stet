@@ -1,6 +1,7 @@
 // Chooses the screen to show, and handles the keys that the screens share.
 import extra/term_ui as ui
 import ./app { App, Notice }
+import ./confirm_view
 import ./destinations_view
 import ./inquiry { Refusal }
 import ./look
@@ -42,18 +43,18 @@ fn notice_text(notice: Notice) -> Text {
 pub fn show(edit app: App) {
   // The trial begins only when the question is up and is answered with `y`.
   claim before App.begin_trial(_) {
-    (old app).screen is :confirming_trial and last ui.is_pressed(:char('y')) returned true
+    (old app).screen is :confirming(:trial) and last ui.is_pressed(:char('y')) returned true
   }
 
   // While the question is up, no key changes the clock, the purse, the notebook, the witnesses or
   // where the advocate stands.
-  claim if (old app).screen is :confirming_trial {
+  claim if (old app).screen is :confirming(:trial) {
     identical(app.inquiry, old app.inquiry) and app.witness == old app.witness
   }
 
   // The advocate goes to bed early only when that question is up and is answered with `y`.
   claim before App.go_to_bed(_) {
-    (old app).screen is :confirming_bed and last ui.is_pressed(:char('y')) returned true
+    (old app).screen is :confirming(:bed) and last ui.is_pressed(:char('y')) returned true
   }
 
   // A journey is taken back only by `u`, on the map or in a list of claims.
@@ -67,7 +68,7 @@ pub fn show(edit app: App) {
     identical(app.inquiry, old app.inquiry) or app.screen is :topics(_)
   }
 
-  claim if (old app).screen is :confirming_bed and not identical(app.inquiry, old app.inquiry) {
+  claim if (old app).screen is :confirming(:bed) and not identical(app.inquiry, old app.inquiry) {
     App.go_to_bed called
   }
 
@@ -105,12 +106,11 @@ fn current_screen(edit app: App) {
     :help => pages.help(edit app)
     :village => village_view.show(edit app)
     :destinations => destinations_view.show(edit app)
-    :confirming_bed => destinations_view.confirm_bed(edit app)
     :topics(person) => talk_view.topics(edit app, person)
     :exchange(person, said) => talk_view.exchange(edit app, person, said)
     :notebook => notebook_view.show(edit app)
     :summons => summons_view.show(edit app)
-    :confirming_trial => summons_view.confirm_trial(edit app)
+    :confirming(proposal) => confirm_view.show(edit app, proposal)
     :night => pages.night(edit app)
     :trial(_) => trial_view.show(edit app)
     :solution => pages.solution(edit app)
