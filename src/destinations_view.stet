@@ -6,14 +6,14 @@ import ./daylight
 import ./destinations { Destination, Row }
 import ./journeys { Journey }
 import ./look
-import ./village_view
+import ./shared_view
 
 pub fn show(edit app: App) {
   proved require app.screen is :destinations
 
   claim identical(app.inquiry, old app.inquiry) or app.screen is :topics(_)
 
-  village_view.clock(app.inquiry)
+  shared_view.clock(app.inquiry)
   ui.column(height: :fill, padding: (1, 1), () => {
     ui.label("Where to?", style: look.gold)
     ui.separator()

@@ -1,20 +1,14 @@
 // The notebook: every quarrel as an outline, marked with how the judge would rule on it.
 import extra/term_ui as ui
-import extra/tui { Style }
 import ./app { App }
-import ./court { Hearing, Verdict }
+import ./court { Hearing }
 import ./inquiry { Inquiry }
 import ./look
 import ./outline
-import ./talk_view
+import ./shared_view
+import ./village
 
 const legend = "✓ accepted  ✗ defeated  ? unresolved  └ challenges  ↕ both ways"
-
-table forecast_text(verdict: Verdict) -> (Str, Style) {
-  :guilty     => ("she would be convicted.", Style { color: :red, bold: true })
-  :not_proven => ("she would go free, on a doubt.", look.gold)
-  :innocent   => ("she would be cleared.", Style { color: :green, bold: true })
-}
 
 pub fn show(edit app: App) {
   proved require app.screen is :notebook
@@ -32,7 +26,7 @@ pub fn show(edit app: App) {
     ui.separator()
     ui.column(height: :fixed(2), () => details(app.inquiry, app.topic))
     ui.separator()
-    forecast(app.inquiry, rehearsal)
+    shared_view.forecast(app.inquiry, rehearsal)
   })
 
   speaker = app.inquiry.case.statements[app.topic].speaker
@@ -66,15 +60,5 @@ fn row(inquiry: Inquiry, rehearsal: Hearing, id: Size) {
 fn details(inquiry: Inquiry, id: Size) {
   statement = inquiry.case.statements[id]
   if inquiry.notebook.heard.has(id) { return outline.quotation(statement) }
-  ui.text("Look for {statement.speaker.full_name()} at {talk_view.whereabouts(statement.speaker)}.")
-}
-
-pub fn forecast(inquiry: Inquiry, rehearsal: Hearing) {
-  names = inquiry.summoned.map(person => person.called).join(", ")
-  ui.label("Summoned: {if names.is_empty() { "nobody" } else { names }}")
-  (outcome, style) = forecast_text(rehearsal.verdict)
-  ui.styled_text([
-    tui.Run { text: "If nobody said more than is in your notebook, " },
-    tui.Run { text: outcome, style },
-  ])
+  ui.text("Look for {statement.speaker.full_name()} at {village.whereabouts(statement.speaker)}.")
 }

@@ -1,4 +1,5 @@
 import ./cases { CaseNumber }
+import ./court { Verdict }
 import ./keyboard { choose_row, end, enter, esc, go_to_cuthbert, home }
 import ./people { Person }
 import ./player { Player, on_the_first_morning }

@@ -5,6 +5,7 @@ import ./app { App }
 import ./daylight { Effort }
 import ./look
 import ./outline
+import ./shared_view
 import ./trial { Trial }
 
 pub fn title(edit app: App) {
@@ -98,12 +99,7 @@ pub fn solution(edit app: App) {
     })
   })
 
-  offer_another_game(edit app)
-}
-
-pub fn offer_another_game(edit app: App) {
-  if ui.is_pressed(:char('r'), help: "retry") { app.retry() }
-  if ui.is_pressed(:char('n'), help: "next case") { app.next_case() }
+  shared_view.offer_another_game(edit app)
 }
 
 table night_story(day: Int) -> Str {

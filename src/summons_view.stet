@@ -5,10 +5,10 @@ import ./app { App }
 import ./court
 import ./inquiry { Inquiry }
 import ./look
-import ./notebook_view
 import ./outline
 import ./people { Person }
-import ./talk_view
+import ./shared_view
+import ./village
 
 pub fn show(edit app: App) {
   proved require app.screen is :summons
@@ -22,7 +22,7 @@ pub fn show(edit app: App) {
     ui.separator()
     ui.column(height: :fixed(5), () => details(app.inquiry, app.witness))
     ui.separator()
-    notebook_view.forecast(app.inquiry, app.inquiry.rehearse())
+    shared_view.forecast(app.inquiry, app.inquiry.rehearse())
   })
 
   verb = if app.inquiry.summoned.has(app.witness) { "dismiss" } else { "summon" }
@@ -71,7 +71,7 @@ fn heard_from(inquiry: Inquiry, person: Person) -> List<Size> {
 fn details(inquiry: Inquiry, person: Person) {
   known = heard_from(inquiry, person)
   if known.is_empty() {
-    ui.text("Look for {person.called} at {talk_view.whereabouts(person)}.")
+    ui.text("Look for {person.called} at {village.whereabouts(person)}.")
   }
 
   for id in known {

@@ -7,14 +7,14 @@ import ./look
 import ./notebook { Answer }
 import ./outline
 import ./people { Person }
+import ./shared_view
 import ./village
-import ./village_view
 
 pub fn topics(edit app: App, person: Person) {
   proved require app.screen is :topics(named) and named == person
 
   company = app.inquiry.company else panic("a conversation begins with a greeting")
-  village_view.clock(app.inquiry)
+  shared_view.clock(app.inquiry)
   ui.column(height: :fill, gap: 1, padding: (1, 1), () => {
     ui.text("{person.full_name()} is {company.post.work}.")
     ids = app.inquiry.notebook.outline()
@@ -30,7 +30,7 @@ pub fn topics(edit app: App, person: Person) {
     app.buy_ale(person)
   }
 
-  village_view.offer_to_take_back(edit app)
+  shared_view.offer_to_take_back(edit app)
   if ui.is_pressed(:escape, help: "leave") { app.go_outside() }
 }
 
@@ -45,7 +45,7 @@ fn remark(inquiry: Inquiry, person: Person, id: Size) -> Str {
 pub fn exchange(edit app: App, person: Person, said: Exchange) {
   proved require app.screen is :exchange(named, _) and named == person
 
-  village_view.clock(app.inquiry)
+  shared_view.clock(app.inquiry)
   look.page(person.full_name(), () => match said {
     :question(topic, answer) => answer_page(app.inquiry, person, topic, answer)
     :ale(told) => ale_page(app.inquiry, person, told)
@@ -85,7 +85,7 @@ fn answer_page(inquiry: Inquiry, person: Person, topic: Size, answer: Answer) {
   for id in answer.leads {
     other = statements[id].speaker
     ui.text(
-      "“{other.full_name()} disagrees with {whom}. Try {whereabouts(other)}.”",
+      "“{other.full_name()} disagrees with {whom}. Try {village.whereabouts(other)}.”",
       style: look.lead,
     )
   }
@@ -97,9 +97,4 @@ table closing_words(is_there_more: Bool, is_disputed: Bool) -> Str {
   true  | _     => "“There was somebody contradicting $, but I forget who. Ask around.”"
   false | true  => "“Nobody else contradicts $ about that, or I'd have heard.”"
   false | false => "“Nobody contradicts $ about that, or I'd have heard.”"
-}
-
-pub fn whereabouts(person: Person) -> Text {
-  "the {village.post(person, :morning).place} in the morning, "
-    + "or the {village.post(person, :afternoon).place} after noon"
 }

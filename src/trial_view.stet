@@ -6,8 +6,8 @@ import ./court { Verdict }
 import ./look
 import ./notebook { Notebook }
 import ./outline
-import ./pages
 import ./people { Person }
+import ./shared_view
 import ./trial { Trial }
 
 pub fn show(edit app: App) {
@@ -23,7 +23,7 @@ pub fn show(edit app: App) {
   if ui.is_pressed(:left, help: "go back") { app.previous_scene() }
   if app.is_mid_case() { return }
   if ui.is_pressed(:char('v'), help: "view a solution") { app.open(:solution) }
-  pages.offer_another_game(edit app)
+  shared_view.offer_another_game(edit app)
 }
 
 fn scene(trial: Trial, notebook: Notebook) {

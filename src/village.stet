@@ -116,3 +116,8 @@ pub table post(person: Person, shift: Shift) -> Post {
 pub fn worker_at(spot: Spot, shift: Shift) -> Person? {
   Person.all.first_where(person => post(person, shift).spot == spot)
 }
+
+pub fn whereabouts(person: Person) -> Text {
+  "the {post(person, :morning).place} in the morning, "
+    + "or the {post(person, :afternoon).place} after noon"
+}

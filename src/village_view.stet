@@ -1,12 +1,12 @@
 // The map, with the time above it and a few words below it.
 import extra/term_ui as ui
-import extra/tui { Color, Frame, Key, Run, Style }
+import extra/tui { Color, Frame, Key, Style }
 import unicode/wrapping
 import ./app { App }
-import ./daylight
 import ./inquiry { Inquiry }
 import ./look
 import ./people { Person }
+import ./shared_view
 import ./village { Direction, Spot, Terrain }
 
 table keys_for(direction: Direction) -> [Key; 3] {
@@ -36,7 +36,7 @@ const min_caption_rows = 3
 pub fn show(edit app: App) {
   proved require app.screen is :village
 
-  clock(app.inquiry)
+  shared_view.clock(app.inquiry)
   ui.with_size((columns, rows) => ui.column(padding: (1, 0), () => {
     lines = wrap(caption(app.inquiry), columns - 2)
 
@@ -50,7 +50,7 @@ pub fn show(edit app: App) {
 
   if app.inquiry.neighbor() is some(person) and look.is_going_on("talk") { app.greet(person) }
   if ui.is_pressed(:char('g'), help: "go to") { app.list_destinations() }
-  offer_to_take_back(edit app)
+  shared_view.offer_to_take_back(edit app)
   if ui.is_pressed(:char('n'), help: "notebook") { app.open(:notebook) }
   if ui.is_pressed(:char('c'), help: "choose witnesses") { app.open(:summons) }
   if ui.is_pressed(:char('?'), help: "help") { app.open(:help) }
@@ -59,33 +59,6 @@ pub fn show(edit app: App) {
       if ui.is_pressed(key) { app.walk(direction) }
     }
   }
-}
-
-// The key is listed only when it would work. At other times it's still taken, to say why not.
-pub fn offer_to_take_back(edit app: App) {
-  help = if app.inquiry.can_take_back() { "undo" } else { "" }
-  if ui.is_pressed(:char('u'), help: help) { app.take_back() }
-}
-
-// The day and the hour, and the sun's way across the sky at half an hour to a cell.
-pub fn clock(inquiry: Inquiry) {
-  light = inquiry.daylight
-  cells = (daylight.dusk - daylight.dawn) / 30
-  passed = min((light.minute - daylight.dawn) / 30, cells)
-  ui.row(padding: (1, 0), () => {
-    ui.label("Day {light.day} of {daylight.day_count}, {light.time_of_day()}", style: look.gold)
-    ui.label("   {inquiry.pennies.with_noun("penny", "pennies")}  ")
-    ui.styled_text(
-      runs: [
-        Run { text: "dawn {"·".repeat(passed)}", style: look.faint },
-        Run { text: if light.is_dark() { "☾" } else { "☼" }, style: look.gold },
-        Run { text: "{"─".repeat(cells - passed)} dusk" },
-      ],
-      wraps: false,
-      align: :right,
-      width: :fill,
-    )
-  })
 }
 
 fn caption(inquiry: Inquiry) -> Text {
