@@ -44,17 +44,8 @@ pub fn show(edit app: App) {
 }
 
 fn row(inquiry: Inquiry, rehearsal: Hearing, id: Size) {
-  mark = if rehearsal.heard.has(id) {
-    outline.mark(rehearsal.findings[id])
-  } else {
-    outline.no_mark
-  }
-
-  is_open = inquiry.notebook.heard.has(id) and not inquiry.notebook.is_closed(id)
-  outline.line(
-    [mark] + outline.notebook_row(inquiry, id),
-    if is_open { "worth asking" } else { "" },
-  )
+  mark = outline.mark(if rehearsal.heard.has(id) { rehearsal.findings[id] } else { none })
+  outline.line([mark] + outline.notebook_row(inquiry, id), outline.hint(inquiry.notebook, id))
 }
 
 fn details(inquiry: Inquiry, id: Size) {

@@ -17,7 +17,7 @@ fn branch(statement: Statement) -> Text {
   "  ".repeat(script.depth - 1) + if script.is_denial { "↕ " } else { "└ " }
 }
 
-pub fn row(statement: Statement) -> List<Run> {
+fn row(statement: Statement) -> List<Run> {
   [
     Run { text: branch(statement), style: look.faint },
     Run { text: "{statement.speaker.called}: ", style: Style { bold: statement.is_accusation } },
@@ -38,14 +38,23 @@ pub fn notebook_row(inquiry: Inquiry, id: Size) -> List<Run> {
   ]
 }
 
-// Goes before a row.
-pub table mark(finding: Finding) -> Run {
-  :accepted(_)    => Run { text: "✓ ", style: Style { bold: true } }
-  :defeated(_, _) => Run { text: "✗ ", style: Style { bold: true } }
-  :unresolved     => Run { text: "? ", style: look.gold }
+// Goes before a row. It's blank if the judge hasn't ruled.
+pub table mark(finding: Finding?) -> Run {
+  some(:accepted(_))    => Run { text: "✓ ", style: Style { bold: true } }
+  some(:defeated(_, _)) => Run { text: "✗ ", style: Style { bold: true } }
+  some(:unresolved)     => Run { text: "? ", style: look.gold }
+  none                  => Run { text: "  " }
 }
 
-pub const no_mark = Run { text: "  " }
+// Draws a statement's row on one line, with the judge's mark, after anything that's in the margin.
+pub fn marked_line(statement: Statement, finding: Finding?, margin: [Run] = []) {
+  ui.styled_text(margin + [mark(finding)] + row(statement), wraps: false)
+}
+
+// The remark beside a claim that may have challenges which aren't in the notebook yet.
+pub fn hint(notebook: Notebook, id: Size) -> Str {
+  if notebook.heard.has(id) and not notebook.is_closed(id) { "worth asking" } else { "" }
+}
 
 // One line, with a remark at its right end.
 pub fn line(take runs: List<Run>, remark: Str) {

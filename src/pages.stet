@@ -92,8 +92,7 @@ pub fn solution(edit app: App) {
     ui.column(() => {
       for accusation in best.accusations() {
         for id in best.quarrel(accusation) {
-          mark = outline.mark(best.hearing.findings[id])
-          ui.styled_text([mark] + outline.row(case.statements[id]), wraps: false)
+          outline.marked_line(case.statements[id], best.hearing.findings[id])
         }
       }
     })

@@ -39,7 +39,7 @@ fn remark(inquiry: Inquiry, person: Person, id: Size) -> Str {
   if notebook.has_asked(person, id) { return "asked" }
   if not notebook.is_topic(inquiry.case.statements, person, id) { return "" }
   if not notebook.heard.has(id) { return "◄ ask this" }
-  if notebook.is_closed(id) { "" } else { "worth asking" }
+  outline.hint(notebook, id)
 }
 
 pub fn exchange(edit app: App, person: Person, said: Exchange) {

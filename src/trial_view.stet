@@ -54,13 +54,7 @@ fn deliberation(trial: Trial, accusation: Size, current: Size?) {
     ui.column(() => {
       for id in trial.quarrel(accusation) {
         pointer = Run { text: if current == some(id) { "► " } else { "  " }, style: look.gold }
-        mark = if trial.finding_so_far(id) is some(found) {
-          outline.mark(found)
-        } else {
-          outline.no_mark
-        }
-
-        ui.styled_text([pointer, mark] + outline.row(trial.statements[id]), wraps: false)
+        outline.marked_line(trial.statements[id], trial.finding_so_far(id), margin: [pointer])
       }
     })
 
@@ -91,8 +85,7 @@ fn verdict(trial: Trial) {
     look.picture(look.pig_portrait.replace("o  o", eyes), look.pink)
     ui.column(() => {
       for id in trial.accusations() {
-        mark = outline.mark(trial.hearing.findings[id])
-        ui.styled_text([mark] + outline.row(trial.statements[id]), wraps: false)
+        outline.marked_line(trial.statements[id], trial.hearing.findings[id])
       }
     })
 
