@@ -120,13 +120,11 @@ pub spec fn is_talking_to(inquiry: Inquiry, person: Person) -> Bool {
 
 pub fn App.new(number: CaseNumber) -> App { App { inquiry: Inquiry.new(cases.deal(number)) } }
 
+pub fn App.is_at_verdict(self) -> Bool { @screen is :trial(trial) and trial.scene() is :verdict }
+
 // Whether quitting would lose anything.
 pub fn App.is_mid_case(self) -> Bool {
-  match @screen {
-    :title | :charges | :solution => false
-    :trial(trial) => trial.scene() is not :verdict
-    else => true
-  }
+  not (@screen is :title | :charges | :solution or @is_at_verdict())
 }
 
 // Whether a question is up that has to be answered before any other key works.

@@ -24,7 +24,7 @@ pub fn show(edit app: App) {
     })
   })
 
-  if look.is_going_on("go") {
+  if look.is_enter_or_space("go") {
     match app.destination {
       :person(person) => app.travel(person)
       :bed => app.propose(:bed)

@@ -36,7 +36,8 @@ pub fn page(heading: Str, children: fn()) {
   }))
 }
 
-pub fn is_going_on(help: Str) -> Bool {
+// Only Enter is listed in the line of keys.
+pub fn is_enter_or_space(help: Str) -> Bool {
   ui.is_pressed(:enter, help: help) or ui.is_pressed(:char(' '))
 }
 

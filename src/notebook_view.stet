@@ -32,7 +32,7 @@ pub fn show(edit app: App) {
   speaker = app.inquiry.case.statements[app.topic].speaker
   verb = if app.inquiry.summoned.has(speaker) { "dismiss" } else { "summon" }
   help = if speaker.is_monk { "" } else { "{verb} {speaker.called}" }
-  if look.is_going_on(help) { app.toggle_summons(speaker) }
+  if look.is_enter_or_space(help) { app.toggle_summons(speaker) }
 
   // The notebook is open after dark only on the morning of the trial.
   if not app.inquiry.daylight.is_dark() and ui.is_pressed(:char('g'), help: "go to") {

@@ -24,7 +24,7 @@ pub fn title(edit app: App) {
     ui.label("Case {app.inquiry.case.number}", style: look.faint, align: :center)
   })
 
-  if look.is_going_on("take the case") { app.open(:charges) }
+  if look.is_enter_or_space("take the case") { app.open(:charges) }
 }
 
 pub fn charges(edit app: App) {
@@ -43,7 +43,7 @@ pub fn charges(edit app: App) {
     )
   })
 
-  if look.is_going_on("go into the village") { app.go_outside() }
+  if look.is_enter_or_space("go into the village") { app.go_outside() }
   if ui.is_pressed(:char('?'), help: "how to play") { app.open(:help) }
 }
 
@@ -78,7 +78,7 @@ pub fn help(edit app: App) {
     )
   })
 
-  if look.is_going_on("go on") or ui.is_pressed(:escape) { app.go_outside() }
+  if look.is_enter_or_space("go on") or ui.is_pressed(:escape) { app.go_outside() }
 }
 
 fn advice(heading: Str, text: Str) {

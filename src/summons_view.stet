@@ -26,7 +26,7 @@ pub fn show(edit app: App) {
   })
 
   verb = if app.inquiry.summoned.has(app.witness) { "dismiss" } else { "summon" }
-  if look.is_going_on(verb) { app.toggle_summons(app.witness) }
+  if look.is_enter_or_space(verb) { app.toggle_summons(app.witness) }
   if ui.is_pressed(:char('n'), help: "notebook") {
     app.open(:notebook)
   } else if ui.is_pressed(:char('t'), help: "begin the trial") {

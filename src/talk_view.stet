@@ -25,7 +25,7 @@ pub fn topics(edit app: App, person: Person) {
     ui.text("Choose a claim to ask about, or buy ale to hear all that {person.called} knows.")
   })
 
-  if look.is_going_on("ask ({Effort.question.minutes} min)") { app.ask(person) }
+  if look.is_enter_or_space("ask ({Effort.question.minutes} min)") { app.ask(person) }
   if ui.is_pressed(:char('b'), help: "buy ale (1 penny, {Effort.jug_of_ale.minutes / 60} hours)") {
     app.buy_ale(person)
   }
@@ -51,7 +51,7 @@ pub fn exchange(edit app: App, person: Person, said: Exchange) {
     :ale(told) => ale_page(app.inquiry, person, told)
   })
 
-  if look.is_going_on("go on") { app.resume_talk(person) }
+  if look.is_enter_or_space("go on") { app.resume_talk(person) }
   if ui.is_pressed(:escape, help: "leave") { app.go_outside() }
 }
 

@@ -19,11 +19,15 @@ pub fn show(edit app: App) {
   claim before testimony(_, _, person) { person.is_monk or (old app).inquiry.summoned.has(person) }
 
   if app.screen is :trial(trial) { scene(trial, app.inquiry.notebook) }
-  if app.is_mid_case() and (look.is_going_on("go on") or ui.is_pressed(:right)) { app.next_scene() }
+  if not app.is_at_verdict() and (look.is_enter_or_space("go on") or ui.is_pressed(:right)) {
+    app.next_scene()
+  }
+
   if ui.is_pressed(:left, help: "go back") { app.previous_scene() }
-  if app.is_mid_case() { return }
-  if ui.is_pressed(:char('v'), help: "view a solution") { app.open(:solution) }
-  shared_view.offer_another_game(edit app)
+  if app.is_at_verdict() {
+    if ui.is_pressed(:char('v'), help: "view a solution") { app.open(:solution) }
+    shared_view.offer_another_game(edit app)
+  }
 }
 
 fn scene(trial: Trial, notebook: Notebook) {

@@ -35,6 +35,10 @@ pub const pig_spot = Spot { x: 36, y: 11 }
 // The advocate sleeps beside the client, and starts each day there.
 pub const lodging = Spot { x: 36, y: 9 }
 
+// A space in village.txt is grass, so this stands for the bare wall around a building's name. It's
+// drawn as a space, in the wall's colors.
+pub const blank_wall = '▒'
+
 pub table terrain_of(glyph: Char) -> Terrain {
   ' ' or '\''                            => :grass
   '░'                                    => :road
@@ -45,7 +49,7 @@ pub table terrain_of(glyph: Char) -> Terrain {
   '♣' or '#'                             => :greenery
   '┌' or '┐' or '└' or '┘' or '─' or '│' => :fence
   '█' or '▄'                             => :roof
-  '▌' or '▐' or '▒' or 'a'..='z'         => :wall
+  '▌' or '▐' or village.blank_wall or 'a'..='z' => :wall
   else                                   => :ornament
 }
 

@@ -48,7 +48,7 @@ pub fn show(edit app: App) {
     ui.text(lines.join("\n"))
   }))
 
-  if app.inquiry.neighbor() is some(person) and look.is_going_on("talk") { app.greet(person) }
+  if app.inquiry.neighbor() is some(person) and look.is_enter_or_space("talk") { app.greet(person) }
   if ui.is_pressed(:char('g'), help: "go to") { app.list_destinations() }
   shared_view.offer_to_take_back(edit app)
   if ui.is_pressed(:char('n'), help: "notebook") { app.open(:notebook) }
@@ -66,7 +66,7 @@ fn caption(inquiry: Inquiry) -> Text {
     return "{person.full_name()} is {inquiry.post_of(person).work}."
   }
 
-  if inquiry.spot.toward(:south).toward(:south) == village.pig_spot {
+  if inquiry.spot == village.lodging {
     return "You are the @. Your client, P, is in the pound, eating part of it. "
       + "Walk with the arrow keys. People appear as letters when you come near."
   }
@@ -88,7 +88,7 @@ fn draw_map(edit frame: Frame, inquiry: Inquiry) {
   top = first_shown(inquiry.spot.y, frame.rows, village.height)
   for y, row in village.rows {
     for x, glyph in row {
-      shown = if glyph == '▒' { ' ' } else { glyph }
+      shown = if glyph == village.blank_wall { ' ' } else { glyph }
       frame.put(x - left, y - top, "{shown}", style_of(village.terrain_of(glyph)))
     }
   }
