@@ -46,7 +46,7 @@ fn Inquiry.promising_witnesses(self) -> List<Person>? {
     }
   }
 
-  found.max_by(trio => trio.count(person => @notebook.drained.has(person)))
+  found.max_by(trio => trio.count(person => @notebook.had_ale.has(person)))
 }
 
 // Follows the leads and asks around, and then buys ale for those who look like good witnesses.
@@ -61,7 +61,7 @@ fn Inquiry.act(edit self, buys_ale: Bool) -> Bool {
 
   if not buys_ale or @pennies == 0 { return false }
   trio = @promising_witnesses() else return false
-  person = @nearest(trio.filter(each => not @notebook.drained.has(each))) else return false
+  person = @nearest(trio.filter(each => not @notebook.had_ale.has(each))) else return false
   if @visit(person) { _ = @buy_ale() }
   true
 }
@@ -92,7 +92,7 @@ test "one day is seldom enough" {
   expect wins_in_100(days: 1, buys_ale: true) <= 35
 }
 
-test "an advocate who never hears a witness out is often undone by one" {
+test "an advocate who never buys ale is often undone by a witness" {
   set_time_limit(120s)
   expect wins_in_100(days: 3, buys_ale: false) <= 60
 }

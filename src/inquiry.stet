@@ -24,7 +24,7 @@ pub type Refusal =
   | found_a_witness
   | not_a_topic
   | asked_before
-  | told_everything
+  | had_ale
   | no_money
   | monk
   | not_met
@@ -116,12 +116,12 @@ pub type Inquiry {
       and (@met.has(@case.statements[id].speaker) or is_charge(@case.statements[id]))
   }
 
-  // There are four pennies, and one has gone for each person who was heard out.
-  claim @pennies + @notebook.drained.size == 4
+  // There are four pennies, and one has gone for each person who has had ale.
+  claim @pennies + @notebook.had_ale.size == 4
 
   // "Has told you all" is true, so such a witness has no surprise for the court.
   claim every id, statement in @case.statements {
-    if @notebook.drained.has(statement.speaker) { @notebook.heard.has(id) }
+    if @notebook.had_ale.has(statement.speaker) { @notebook.heard.has(id) }
   }
 
   // --- The witnesses ---

@@ -83,7 +83,7 @@ test "there's ale for four people, at two hours each" {
   for person in people.villagers[..4] {
     inquiry.call_on(person)
     expect inquiry.buy_ale() == court.said_by(inquiry.case.statements, person)
-    expect inquiry.buy_ale() fails :told_everything
+    expect inquiry.buy_ale() fails :had_ale
   }
 
   inquiry.call_on(:wat)

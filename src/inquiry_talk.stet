@@ -74,7 +74,7 @@ pub fn Inquiry.ask(edit self, topic: Size) -> Answer {
 
 pub spec fn can_buy_ale(inquiry: Inquiry) -> Bool {
   inquiry.company is some(company)
-    and not inquiry.notebook.drained.has(company.person)
+    and not inquiry.notebook.had_ale.has(company.person)
     and inquiry.pennies > 0
     and inquiry.daylight.minute < 18 * 60
 }
@@ -91,7 +91,7 @@ pub fn Inquiry.buy_ale(edit self) -> List<Size> {
       and (every id, statement in @case.statements {
         if statement.speaker == company.person { result.has(id) }
       })
-      and @notebook.drained.has(company.person)
+      and @notebook.had_ale.has(company.person)
       and @pennies == old @pennies - 1
       and daylight.took(old @daylight, @daylight, 120)
   }
@@ -105,9 +105,9 @@ pub fn Inquiry.buy_ale(edit self) -> List<Size> {
   claim @company == old @company
 
   person = @company?.person else fail Refusal.too_far
-  if @notebook.drained.has(person) { fail Refusal.told_everything }
+  if @notebook.had_ale.has(person) { fail Refusal.had_ale }
   if @pennies == 0 { fail Refusal.no_money }
   if not @daylight.spend(:jug_of_ale) { fail Refusal.too_dark }
   @pennies -= 1
-  @notebook.hear_out(@case.statements, person)
+  @notebook.buy_ale(@case.statements, person)
 }

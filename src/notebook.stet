@@ -10,8 +10,8 @@ pub type Notebook {
   // Those, and the leads: statements of which only the speaker and the place in the quarrel are
   // known.
   pub readonly noted: Set<Size> = Set(),
-  // The people who have told everything.
-  pub readonly drained: Set<Person> = Set(),
+  // The people who have been bought ale, and so have told everything.
+  pub readonly had_ale: Set<Person> = Set(),
   // The statements that are known to have no challenges but the noted ones.
   closed: Set<Size> = Set(),
   questions: Set<(Person, Size)> = Set(),
@@ -110,7 +110,7 @@ pub fn Notebook.new(statements: [Statement]) -> Notebook {
       == (id < statements.size and statements[id].is_accusation and statements[id].speaker.is_monk)
   }
 
-  claim result.drained.is_empty() and result.questions.is_empty()
+  claim result.had_ale.is_empty() and result.questions.is_empty()
 
   var notebook = Notebook {}
   for id, statement in statements {
@@ -139,7 +139,7 @@ pub fn Notebook.is_topic(self, statements: [Statement], person: Person, id: Size
 // People tell their own part in the topic, and pass on what gossip they have about the rest.
 pub fn Notebook.ask(edit self, statements: [Statement], person: Person, topic: Size) -> Answer {
   claim is_true_answer(statements, person, topic, old self, self, result)
-  claim @drained == old @drained
+  claim @had_ale == old @had_ale
   claim every question: (Person, Size) {
     @questions.has(question) == (question == (person, topic) or (old @questions).has(question))
   }
@@ -176,14 +176,14 @@ fn challenges_to(statements: [Statement], topic: Size) -> List<Size> {
 }
 
 // Returns everything that this person knows, which is just what they would say in court.
-pub fn Notebook.hear_out(edit self, statements: [Statement], person: Person) -> List<Size> {
+pub fn Notebook.buy_ale(edit self, statements: [Statement], person: Person) -> List<Size> {
   claim every id, statement in statements { result.has(id) == (statement.speaker == person) }
   claim takes_down(statements, person, result, old self, self)
   claim @questions == old @questions
 
   told = court.said_by(statements, person)
   for id in told { @take_down(statements, id) }
-  @drained.add(person)
+  @had_ale.add(person)
   told
 }
 

@@ -51,9 +51,9 @@ test "a lead is followed by asking its speaker" {
   expect notebook.is_topic(sample, :joan, 1)
 }
 
-test "hearing someone out uncovers their own accusation, and the quarrels that they're part of" {
+test "ale uncovers someone's own accusation, and the quarrels that they're part of" {
   var notebook = Notebook(sample)
-  expect notebook.hear_out(sample, :maud) == [3, 5]
+  expect notebook.buy_ale(sample, :maud) == [3, 5]
   expect notebook.heard == Set.of([0, 3, 5]) and notebook.noted == Set.of([0, 1, 2, 3, 5])
 }
 
@@ -71,7 +71,7 @@ test "the notebook has no lead that nobody gave" (seed: Int) {
   for _ in 0..40 {
     person = Person.all[rng.below(Person.all.size)]
     if rng.chance(0.1) {
-      _ = notebook.hear_out(statements, person)
+      _ = notebook.buy_ale(statements, person)
     } else {
       topics = notebook.outline().filter(id => notebook.is_topic(statements, person, id))
       gossip.extend(notebook.ask(statements, person, topics[rng.below(topics.size)]).leads)

@@ -164,7 +164,7 @@ test "until the trial, the screens go by the notebook alone" (
   }
 }
 
-test "witnesses who have been heard out may promise an acquittal, or only a doubt" {
+test "witnesses who have had ale may promise an acquittal, or only a doubt" {
   (number, witnesses, promise) = each(
     (9, [Person.agnes, :cuthbert, :ralph], "she would be cleared."),
     (5, [Person.cuthbert, :edith, :thurstan], "she would go free, on a doubt."),

@@ -51,14 +51,14 @@ fn row(inquiry: Inquiry, person: Person) {
     Run { text: tally(harmful, "against"), style: Style { color: :red } },
   ]
 
-  outline.line(runs, acquaintance(is_met, inquiry.notebook.drained.has(person)))
+  outline.line(runs, acquaintance(is_met, inquiry.notebook.had_ale.has(person)))
 }
 
 fn tally(count: Int, label: Str) -> Text {
   (if count == 0 { "" } else { "{count} {label}" }).pad_end(12)
 }
 
-table acquaintance(is_met: Bool, is_drained: Bool) -> Str {
+table acquaintance(is_met: Bool, has_had_ale: Bool) -> Str {
   false | _     => "not met"
   true  | false => "may know more"
   true  | true  => "has told you all"

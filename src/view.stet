@@ -25,7 +25,7 @@ table refusal_text(refusal: Refusal) -> Str {
   :found_a_witness => "That journey found you a witness. Dismiss them first."
   :not_a_topic     => "Only the person who has that to say can tell you what it is."
   :asked_before    => "You have asked that already."
-  :told_everything => "Another jug would only get you the same again, with singing."
+  :had_ale         => "Another jug would only get you the same again, with singing."
   :no_money        => "Your purse is empty, and your client has no assets but herself."
   :monk            => "The monks will testify whether you like it or not."
   :not_met         => "You can't summon someone whom you haven't met."
