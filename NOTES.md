@@ -24,7 +24,7 @@ The case:
 
 The village:
 - Standing beside someone means being within one square of them, and a diagonal counts.
-- A day runs from 6:00 to 18:00, and people change their place of work at noon. What's begun before dusk may be finished. Each morning begins at the pound.
+- What's begun before dusk may be finished.
 - A person shows on the map when they're near, have been met, or have a lead pointing to them.
 - The caption under the map lists who is in sight and every lead, except beside someone or where the day begins. If it needs more room, the map gives up rows and scrolls.
 
@@ -38,7 +38,7 @@ Conversations:
 - Each person can be bought one jug of ale, even if they have nothing new to tell.
 
 Journeys:
-- A row of "Where to?" gives the person, the place where I'd find them, the time at which I'd arrive ("now" if I'm beside them) and any lead. If I couldn't arrive before 18:00, it says "not today" for the place and time, and the journey is refused.
+- "Where to?" lists nobody who doesn't show on the map. A row gives the person, the place where I'd find them, the time at which I'd arrive ("now" if I'm beside them) and any lead. If I couldn't arrive before 18:00, it says "not today" for the place and time, and the journey is refused.
 - Those whom I can reach come first. Within each group, leads come first, then the earliest arrival, then the alphabet, with monks under their own names. "Go to bed" is always last.
 - From the map, the list opens with its first row selected. From the notebook, it's refused if the selected speaker isn't listed. Either way, Esc goes to the map. On the morning of the trial there is no list.
 - Among equally quick journeys, it's always the same one. Each step goes around people where they are when it begins, and I may wait for someone who is in the way to leave at noon. If I can't catch someone before 12:00, I make straight for their afternoon place, and wait there if I'm early.
@@ -54,7 +54,6 @@ Taking back a journey:
 Bed and the trial:
 - "Go to bed?" and "Begin the trial?" give the daylight that would be given up, in hours and minutes, leaving out a part that is zero. For bed that's the rest of today until 18:00, and the trial adds 12 hours for each later day.
 - While either is up, no key of the game does anything but `y`, `n` and Esc, not even `q`.
-- On day 3, "Go to bed?" adds that the trial comes next.
+- On day 3, "Go to bed?" adds that the trial comes next. On any day, `y` sets the clock to 18:00, and night falls.
 - The trial may begin early. After the third night it's all that is left, though the witnesses can still be changed.
 - "Begin the trial?" is asked even on the morning of the trial, when it says nothing of daylight. It names the witnesses in the order in which they'll be sworn, or says that nobody is summoned, and counts any empty places. It says nothing of how the trial will go, so the list and its forecast are hidden while it's up.
-- A retry has the same statements, with an empty notebook.

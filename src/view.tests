@@ -1,5 +1,5 @@
 import ./cases { CaseNumber }
-import ./keyboard { enter, esc, go_to_bede, go_to_cuthbert, pace, right }
+import ./keyboard { down, enter, esc, go_to_bede, go_to_cuthbert, left, pace, right }
 import ./people { Person }
 import ./player { Player, on_the_first_morning }
 import ./village { Spot }
@@ -7,6 +7,23 @@ import ./village { Spot }
 test "the title page introduces the client" {
   var player = Player(9)
   expect player.press("").contains("Petronilla, a sow of this parish")
+}
+
+test "the opening in README.md runs as shown" {
+  var player = Player(9)
+  expect player.press(enter).contains("the Abbey against Petronilla")
+  expect player.press(enter).contains("You are the @.")
+  expect player.read(left.repeat(4))
+    .contains("In sight: Brother Bede the gardener, Cuthbert the smith.")
+  expect player.press("g{down}{enter}").contains("Day 1 of 3, 6:34")
+  expect player.selection().contains("the cabbages")
+  expect player.read(enter).contains("Brother Bede cannot tell a pig from a pew")
+  expect player.press("{esc}n").lines()[2..6] == [
+    " ✓ Brother Bede: the pig was seen eating the cabbages             worth asking",
+    "   └ Cuthbert: Brother Bede is nearly blind                       worth asking",
+    " ✓ Brother Bede: the pig's tracks were in the leek bed            worth asking",
+    " ✓ Brother Odo: the pig confessed to eating the marrow            worth asking",
+  ]
 }
 
 test "quitting in the middle of a case has to be confirmed" {
